@@ -1,0 +1,42 @@
+const small: [u8] = embed "../examples/small.json"
+
+// Why the small example is refused after one edit.
+fn refusal(from: Str, to: Str) -> Text {
+  _ = parse(small.replace(from, to)) catch e { return e.message }
+  "accepted"
+}
+
+test "the small example is read" {
+  intake = parse(small)
+  expect intake.programs[1].reserved.get("rural") == 1
+  expect intake.applicants[0].categories.is_empty()
+  expect intake.applicants[4].choices == ["Nursing", "History"]
+}
+
+test "nothing may appear twice" {
+  expect refusal(`"name": "History"`, `"name": "Nursing"`) == "program Nursing appears twice"
+  expect refusal(`"number": 2`, `"number": 1`) == "applicant 1 appears twice"
+  expect refusal(`["Nursing"]`, `["Nursing", "Nursing"]`) == "applicant 4 chooses Nursing twice"
+  expect refusal(`"rural": 1`, `"rural": 1, "rural": 2`).contains("line 5\": appears twice")
+}
+
+test "every name has to be known" {
+  expect refusal(`["Nursing"]`, `["Law"]`) == "applicant 4 chooses an unknown program: Law"
+  expect refusal(`["rural"], "choices"`, `["Rural"], "choices"`)
+    == "applicant 4 is in an unknown category: Rural"
+  expect refusal(`"rural": 1`, `"urban": 1`)
+    == "program Nursing reserves places for an unknown category: urban"
+  expect refusal(`"reserved"`, `"reserve"`).contains("reserve")
+  expect refusal("rural", "general") == "a category can't be called general"
+}
+
+test "an applicant needs each score that their choices weigh" {
+  expect refusal(`"science": 95, `, "")
+    == "applicant 1 has no score in science, which Medicine needs"
+}
+
+test "numbers can't be negative, and names can't forge a line of a report" {
+  expect refusal(`"general": 1`, `"general": -1`).contains("programs[0].general")
+  expect refusal("Ana", `Ana\n  Admitted`).contains("must be one line of text")
+  expect refusal("Ana", " ").contains("not blank")
+}
