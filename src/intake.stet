@@ -9,7 +9,7 @@ fn is_name(text: Str) -> Bool {
 }
 
 // What reports call the places that are open to everyone, so no category may have this name.
-pub const general = "general"
+pub const general: Name = "general"
 
 pub data Program {
   name: Name,

@@ -1,0 +1,193 @@
+// Who wants what, who may have it, and who is ahead of whom. Programs, quotas and applicants are
+// referred to by their positions.
+import ./intake { Name, Whole }
+import ./ranking { Ranking }
+
+// The places of one kind in one program. They're general places if there's no category.
+pub data Quota { program: Size, category: Name?, places: Whole }
+
+// `choices` has programs, from the most wanted to the least.
+pub data Application { categories: List<Name>, choices: List<Size> }
+  where every later in 0..choices.size {
+    every earlier in 0..later { choices[earlier] != choices[later] }
+  }
+
+pub type Market {
+  pub readonly quotas: List<Quota>,
+  pub readonly applications: List<Application>,  // by applicant
+  pub readonly rankings: List<Ranking>,          // by program
+  program_quotas: List<List<Size>>,
+}
+  claim are_consistent(@quotas, @applications, @rankings)
+  claim @program_quotas.size == @rankings.size and is_grouping(@program_quotas, @quotas)
+
+// Every program that's named exists, and ranks everyone who chose it.
+pub spec fn are_consistent(
+  quotas: [Quota],
+  applications: [Application],
+  rankings: [Ranking],
+) -> Bool {
+  (every quota in quotas { quota.program < rankings.size })
+    and every applicant, application in applications {
+      every program in application.choices {
+        program < rankings.size and rankings[program].order.has(applicant)
+      }
+    }
+}
+
+// Each program's group has all of its quotas, and no others.
+spec fn is_grouping(groups: [List<Size>], quotas: [Quota]) -> Bool {
+  (every at, quota in quotas {
+    quota.program < groups.size and groups[quota.program].has(at)
+  })
+    and every program, group in groups {
+      every at in group { at < quotas.size and quotas[at].program == program }
+    }
+}
+
+// Returns none unless each program ranks exactly those who chose it.
+pub fn Market.of(
+  take quotas: List<Quota>,
+  take applications: List<Application>,
+  take rankings: List<Ranking>,
+) -> Market? {
+  claim if result is some(market) {
+    market.quotas == old quotas
+      and market.applications == old applications
+      and identical(market.rankings, old rankings)
+  }
+
+  if quotas.any(quota => quota.program >= rankings.size) { return none }
+  if not ranks_every_choice(rankings, applications) or ranks_a_stranger(rankings, applications) {
+    return none
+  }
+
+  program_quotas = group_by_program(quotas, rankings.size)
+  Market { quotas, applications, rankings, program_quotas }
+}
+
+fn ranks_every_choice(rankings: [Ranking], applications: [Application]) -> Bool {
+  for applicant, application in applications {
+    if not application.choices.all(
+      program => program < rankings.size and rankings[program].has(applicant)
+    ) {
+      return false
+    }
+  }
+
+  true
+}
+
+fn ranks_a_stranger(rankings: [Ranking], applications: [Application]) -> Bool {
+  for program, ranking in rankings {
+    for applicant in ranking.order {
+      application = applications.get(applicant) else return true
+      if not application.choices.has(program) { return true }
+    }
+  }
+
+  false
+}
+
+fn group_by_program(quotas: [Quota], programs: Size) -> List<List<Size>> {
+  proved require every quota in quotas { quota.program < programs }
+  claim result.size == programs and is_grouping(result, quotas)
+
+  var groups = List.filled(programs, List<Size>())
+  for at, quota in quotas {
+    invariant groups.size == programs and is_grouping(groups, quotas[..at])
+
+    groups[quota.program].push(at)
+  }
+
+  groups
+}
+
+// The applicant chose the quota's program, and is in its category if it has one.
+pub spec fn Market.is_eligible(self, applicant: Int, quota: Int) -> Bool {
+  0 <= applicant < @applications.size
+    and 0 <= quota < @quotas.size
+    and @applications[applicant].choices.has(@quotas[quota].program)
+    and if @quotas[quota].category is some(category) {
+      @applications[applicant].categories.has(category)
+    }
+}
+
+// Where the quota's program is among the applicant's choices. 0 is the first choice.
+pub spec fn Market.preference(self, applicant: Int, quota: Int) -> Int {
+  require 0 <= applicant < @applications.size, 0 <= quota < @quotas.size
+
+  choices = @applications[applicant].choices
+  choices.find(@quotas[quota].program) else choices.size
+}
+
+// Where the quota's program ranks the applicant. 0 is the best.
+pub spec fn Market.rank(self, applicant: Int, quota: Int) -> Int {
+  require 0 <= quota < @quotas.size
+
+  @rankings[@quotas[quota].program].position(applicant)
+}
+
+pub fn Market.rank_of(self, applicant: Size, quota: Size) -> Size {
+  proved require @is_eligible(applicant, quota)
+  claim result == @rank(applicant, quota)
+
+  @rankings[@quotas[quota].program].rank_of(applicant)
+}
+
+// The quotas that an applicant is eligible for, from the most wanted program to the least.
+pub fn Market.options(self, applicant: Size) -> List<Size> {
+  require applicant < @applications.size
+  claim @are_options(applicant, result)
+
+  application = @applications[applicant]
+  var options = List<Size>()
+  for at, program in application.choices {
+    invariant every quota in options {
+      @is_eligible(applicant, quota) and @preference(applicant, quota) < at
+    }
+
+    invariant every quota in 0..@quotas.size {
+      if @is_eligible(applicant, quota) and @preference(applicant, quota) < at {
+        options.has(quota)
+      }
+    }
+
+    invariant @are_in_order(applicant, options)
+
+    open = @program_quotas[program].filter(quota => @quotas[quota].is_open_to(application))
+    prove every quota in open {
+      @is_eligible(applicant, quota) and @preference(applicant, quota) == at
+    }
+
+    prove every quota in 0..@quotas.size {
+      if @is_eligible(applicant, quota) and @preference(applicant, quota) == at { open.has(quota) }
+    }
+
+    options += open
+  }
+
+  options
+}
+
+pub fn Quota.is_open_to(self, application: Application) -> Bool {
+  application.categories.has(@category else return true)
+}
+
+pub spec fn Market.are_options(self, applicant: Int, options: [Size]) -> Bool {
+  (every quota in options { @is_eligible(applicant, quota) })
+    and (every quota in 0..@quotas.size {
+      if @is_eligible(applicant, quota) { options.has(quota) }
+    })
+    and @are_in_order(applicant, options)
+}
+
+pub spec fn Market.are_in_order(self, applicant: Int, options: [Size]) -> Bool {
+  require every quota in options { @is_eligible(applicant, quota) }
+
+  every later in 0..options.size {
+    every earlier in 0..later {
+      @preference(applicant, options[earlier]) <= @preference(applicant, options[later])
+    }
+  }
+}

@@ -1,0 +1,44 @@
+// One program's order of merit. An applicant is a position in the intake, and rank 0 is the best.
+
+pub type Ranking { pub readonly order: List<Size>, ranks: Map<Size, Size> }
+  // The index agrees with the order, so nobody is ranked twice.
+  claim every rank, applicant in @order { @ranks.get(applicant) == rank }
+  claim every applicant, rank in @ranks { @order.get(rank) == applicant }
+
+// Returns none if someone is ranked twice.
+pub fn Ranking.of(take order: List<Size>) -> Ranking? {
+  claim if result is some(ranking) { ranking.order == old order }
+
+  var ranks = Map<Size, Size>()
+  for rank, applicant in order {
+    invariant every earlier in 0..rank { ranks.get(order[earlier]) == earlier }
+    invariant every each, earlier in ranks { order.get(earlier) == each }
+
+    if ranks.has(applicant) { return none }
+    ranks[applicant] = rank
+  }
+
+  Ranking { order, ranks }
+}
+
+pub fn Ranking.has(self, applicant: Size) -> Bool {
+  claim result == @order.has(applicant)
+
+  @ranks.has(applicant)
+}
+
+// The number of applicants who are ahead of this one.
+pub spec fn Ranking.position(self, applicant: Int) -> Int {
+  @order.find_where(each => each == applicant) else @order.size
+}
+
+pub fn Ranking.rank_of(self, applicant: Size) -> Size {
+  proved require @order.has(applicant)
+  claim result == @position(applicant)
+  claim result < @order.size and @order[result] == applicant
+
+  @ranks.get(applicant) else panic("everyone in the order has a rank")
+}
+
+expect Ranking.of([2, 0, 1])?.rank_of(1) == 2
+expect Ranking.of([2, 0, 2]) is none
