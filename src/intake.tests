@@ -1,4 +1,4 @@
-const small: [u8] = embed "../examples/small.json"
+import ./samples { small }
 
 // Why the small example is refused after one edit.
 fn refusal(from: Str, to: Str) -> Text {

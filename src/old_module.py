@@ -1,0 +1,24 @@
+"""The Python side of old_module.stet. It only translates: every decision is the old module's."""
+import admissions
+from stet import Ranked
+
+
+def as_dictionaries(intake):
+    programs = [
+        {"name": each.name, "weights": each.weights, "general": each.general, "reserved": each.reserved}
+        for each in intake.programs
+    ]
+    applicants = [
+        {"number": each.number, "scores": each.scores, "categories": each.categories, "choices": each.choices}
+        for each in intake.applicants
+    ]
+    return programs, applicants
+
+
+def rank(intake):
+    programs, applicants = as_dictionaries(intake)
+    rankings = admissions.rank(programs, applicants)
+    return [
+        [Ranked(each["number"], str(admissions.points(program, each))) for each in rankings[program["name"]]]
+        for program in programs
+    ]

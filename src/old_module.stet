@@ -1,0 +1,11 @@
+// Calls the old Python module, legacy/admissions.py. old_module.py answers the port.
+import glue
+import ./intake { Intake }
+
+// Points are only ever shown, and Python's integers have no limit, so they cross as text.
+pub data Ranked { number: Int, points: Text }
+
+pub port OldModule {
+  // Each program's applicants, best first.
+  rank(intake: Intake) readonly within forever -> ok(List<List<Ranked>>) | failed(glue.LibraryError)
+}

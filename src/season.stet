@@ -1,0 +1,64 @@
+// An intake together with the old module's rankings. This is where names and application numbers
+// become the market's positions, and where Python's answers are checked on their way in.
+import ./intake { Intake }
+import ./market { Application, Market, Quota }
+import ./old_module { OldModule, Ranked }
+import ./ranking { Ranking }
+
+pub type Season {
+  pub readonly intake: Intake,
+  pub readonly market: Market,
+  pub readonly ranked: List<List<Ranked>>,  // by program, and then by rank
+}
+
+pub data OldModuleError { message: Text }
+
+// The intake has to be one that `intake.parse` would accept.
+pub fn Season.of(take intake: Intake) -> Season {
+  ranked = match OldModule.rank(intake) {
+    :ok(answer) => answer
+    :failed(error) => fail OldModuleError { message: "failed: {error.message}" }
+    :timed_out | :canceled | :malformed => fail OldModuleError { message: "gave no answer" }
+  }
+
+  applicants = positions_by_number(intake)
+  rankings = ranked.map(entries => {
+    order = entries.map(entry => find_applicant(applicants, entry.number))
+    Ranking.of(order) else fail OldModuleError { message: "ranked someone twice" }
+  })
+
+  market = Market.of(quotas(intake), applications(intake), rankings)
+    else fail OldModuleError { message: "didn't rank exactly those who applied" }
+  Season { intake, market, ranked }
+}
+
+// The order matters: a program's general places come first, so applicants try them first.
+fn quotas(intake: Intake) -> List<Quota> {
+  var all = List<Quota>()
+  for program, details in intake.programs {
+    all.push(Quota { program, category: none, places: details.general })
+    for category, places in details.reserved { all.push(Quota { program, category, places }) }
+  }
+
+  all
+}
+
+fn applications(intake: Intake) -> List<Application> {
+  var programs = Map<Text, Size>()
+  for at, program in intake.programs { programs[program.name] = at }
+
+  intake.applicants.map(applicant => Application {
+    categories: applicant.categories,
+    choices: applicant.choices.map(name => programs.get(name) else panic("choices were checked")),
+  })
+}
+
+fn positions_by_number(intake: Intake) -> Map<Int, Size> {
+  var positions = Map<Int, Size>()
+  for at, applicant in intake.applicants { positions[applicant.number] = at }
+  positions
+}
+
+fn find_applicant(positions: Map<Int, Size>, number: Int) -> Size {
+  positions.get(number) else fail OldModuleError { message: "named an unknown applicant: {number}" }
+}

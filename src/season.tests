@@ -1,0 +1,41 @@
+import glue
+import ./samples { small_season }
+
+test "the real Python module ranks the small example" {
+  season = small_season()
+  expect season.market.rankings.map(each => each.order) == [[0], [0, 1, 2, 3, 4], [1, 2, 4]]
+  expect season.ranked[1].map(each => each.points) == ["185", "165", "145", "125", "125"]
+  expect season.market.quotas[2] == Quota { program: 1, category: "rural", places: 1 }
+  expect season.market.applications[4] == Application { categories: ["rural"], choices: [1, 2] }
+}
+
+fn season_ranked_as(numbers: List<List<Int>>) -> Season {
+  OldModule.rank.answer_next(:ok(numbers.map(order => order.map(number => Ranked {
+    number,
+    points: "0",
+  }))))
+
+  small_season()
+}
+
+test "rankings that don't fit the intake are refused" {
+  expect season_ranked_as([[1, 1], [1, 2, 3, 4, 5], [2, 3, 5]]) fails OldModuleError {
+    message: "ranked someone twice",
+  }
+
+  expect season_ranked_as([[1, 6], [1, 2, 3, 4, 5], [2, 3, 5]]) fails OldModuleError {
+    message: "named an unknown applicant: 6",
+  }
+
+  expect season_ranked_as([[1], [1, 2, 3, 4], [2, 3, 5]]) fails OldModuleError {
+    message: "didn't rank exactly those who applied",
+  }
+}
+
+test "a failure in Python is passed on" {
+  OldModule.rank.answer_next(:failed(glue.LibraryError { message: "KeyError" }))
+  expect small_season() fails OldModuleError { message: "failed: KeyError" }
+
+  OldModule.rank.answer_next(:malformed)
+  expect small_season() fails OldModuleError { message: "gave no answer" }
+}
