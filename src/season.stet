@@ -1,6 +1,6 @@
 // An intake together with the old module's rankings. This is where names and application numbers
 // become the market's positions, and where Python's answers are checked on their way in.
-import ./intake { Intake }
+import ./intake { Intake, general }
 import ./market { Application, Market, Quota }
 import ./old_module { OldModule, Ranked }
 import ./ranking { Ranking }
@@ -62,3 +62,10 @@ fn positions_by_number(intake: Intake) -> Map<Int, Size> {
 fn find_applicant(positions: Map<Int, Size>, number: Int) -> Size {
   positions.get(number) else fail OldModuleError { message: "named an unknown applicant: {number}" }
 }
+
+pub fn Season.program_name(self, quota: Size) -> Str {
+  @intake.programs[@market.quotas[quota].program].name
+}
+
+// The category that the quota is reserved for, or "general".
+pub fn Season.place_kind(self, quota: Size) -> Text { @market.quotas[quota].category else general }
