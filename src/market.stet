@@ -121,6 +121,16 @@ pub spec fn Market.preference(self, applicant: Int, quota: Int) -> Int {
   choices.find(@quotas[quota].program) else choices.size
 }
 
+// Whether the applicant wants one quota's program more than another's.
+pub fn Market.prefers(self, applicant: Size, quota: Size, other: Size) -> Bool {
+  require applicant < @applications.size, quota < @quotas.size, other < @quotas.size
+  claim result == (@preference(applicant, quota) < @preference(applicant, other))
+
+  choices = @applications[applicant].choices
+  wanted = choices.find(@quotas[quota].program) else return false
+  wanted < (choices.find(@quotas[other].program) else return true)
+}
+
 // Where the quota's program ranks the applicant. 0 is the best.
 pub spec fn Market.rank(self, applicant: Int, quota: Int) -> Int {
   require 0 <= quota < @quotas.size
@@ -129,7 +139,7 @@ pub spec fn Market.rank(self, applicant: Int, quota: Int) -> Int {
 }
 
 pub fn Market.rank_of(self, applicant: Size, quota: Size) -> Size {
-  proved require @is_eligible(applicant, quota)
+  require quota < @quotas.size
   claim result == @rank(applicant, quota)
 
   @rankings[@quotas[quota].program].rank_of(applicant)

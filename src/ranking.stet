@@ -32,13 +32,15 @@ pub spec fn Ranking.position(self, applicant: Int) -> Int {
   @order.find_where(each => each == applicant) else @order.size
 }
 
+// Someone who didn't apply is behind everyone who did. That only matters in judging a faulty
+// outcome.
 pub fn Ranking.rank_of(self, applicant: Size) -> Size {
-  proved require @order.has(applicant)
   claim result == @position(applicant)
-  claim result < @order.size and @order[result] == applicant
+  claim if @order.has(applicant) { result < @order.size and @order[result] == applicant }
 
-  @ranks.get(applicant) else panic("everyone in the order has a rank")
+  @ranks.get(applicant) else @order.size
 }
 
 expect Ranking.of([2, 0, 1])?.rank_of(1) == 2
+expect Ranking.of([2, 0, 1])?.rank_of(7) == 3
 expect Ranking.of([2, 0, 2]) is none

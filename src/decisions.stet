@@ -1,0 +1,150 @@
+// What an outcome means for each applicant: what they got, and why they got nothing better.
+import ./cutoffs { Cutoff, are_cutoffs, find_cutoffs, is_cutoff }
+import ./market { Market }
+import ./rules { Admission, has_complaint, is_outcome, is_rejected, places_filled, places_held }
+
+pub type Reason =
+  | no_places
+  | below_cutoff(cutoff: Size)
+  | place_left_empty
+  | passed_over(cutoff: Size)
+
+pub table is_justified_complaint(reason: Reason) -> Bool {
+  :no_places or :below_cutoff(_)       => false
+  :place_left_empty or :passed_over(_) => true
+}
+
+pub data Rejection { quota: Size, reason: Reason }
+
+pub data Decision {
+  places: List<Size>,           // the quotas held, of which a faulty outcome may give several
+  rejections: List<Rejection>,  // from the most wanted program to the least
+}
+
+pub spec fn is_true_of(
+  market: Market,
+  outcome: [Admission],
+  applicant: Int,
+  rejection: Rejection,
+) -> Bool {
+  require is_outcome(market, outcome)
+
+  quota = rejection.quota
+  if not is_rejected(market, outcome, applicant, quota) { return false }
+  if is_justified_complaint(rejection.reason) != has_complaint(market, outcome, applicant, quota) {
+    return false
+  }
+
+  rank = market.rank(applicant, quota)
+  match rejection.reason {
+    :no_places => market.quotas[quota].places == 0
+    :below_cutoff(cutoff) => is_cutoff(market, outcome, quota, cutoff) and cutoff < rank
+    :place_left_empty => places_filled(outcome, quota) < market.quotas[quota].places
+    :passed_over(cutoff) => is_cutoff(market, outcome, quota, cutoff) and rank < cutoff
+  }
+}
+
+// Every rejection is listed, and every one that's listed is true.
+pub spec fn explains(
+  market: Market,
+  outcome: [Admission],
+  applicant: Int,
+  rejections: [Rejection],
+) -> Bool {
+  require is_outcome(market, outcome)
+
+  (every rejection in rejections { is_true_of(market, outcome, applicant, rejection) })
+    and every quota in 0..market.quotas.size {
+      if is_rejected(market, outcome, applicant, quota) {
+        any rejection in rejections { rejection.quota == quota }
+      }
+    }
+}
+
+pub spec fn are_places_of(outcome: [Admission], applicant: Int, places: [Size]) -> Bool {
+  places == outcome.filter(held => held.applicant == applicant).map(held => held.quota)
+}
+
+// Returns each applicant's decision.
+pub fn decide(market: Market, outcome: [Admission]) -> List<Decision> {
+  proved require is_outcome(market, outcome)
+  claim result.size == market.applications.size
+  claim every applicant, decision in result {
+    are_places_of(outcome, applicant, decision.places)
+      and explains(market, outcome, applicant, decision.rejections)
+  }
+
+  cutoffs = find_cutoffs(market, outcome)
+  places = places_by_applicant(market, outcome)
+  List.filled_by(places.size, applicant => Decision {
+    places: places[applicant],
+    rejections: rejections(market, outcome, cutoffs, applicant, places[applicant]),
+  })
+}
+
+fn places_by_applicant(market: Market, outcome: [Admission]) -> List<List<Size>> {
+  proved require is_outcome(market, outcome)
+  claim result.size == market.applications.size
+  claim every applicant, places in result { are_places_of(outcome, applicant, places) }
+
+  var all = List.filled(market.applications.size, List<Size>())
+  for at, held in outcome {
+    invariant every applicant, places in all { are_places_of(outcome[..at], applicant, places) }
+
+    all[held.applicant].push(held.quota)
+  }
+
+  all
+}
+
+fn rejections(
+  market: Market,
+  outcome: [Admission],
+  cutoffs: [Cutoff],
+  applicant: Size,
+  places: [Size],
+) -> List<Rejection> {
+  proved require is_outcome(market, outcome) and are_cutoffs(market, outcome, cutoffs)
+  proved require applicant < market.applications.size and are_places_of(outcome, applicant, places)
+  claim explains(market, outcome, applicant, result)
+
+  prove every held in outcome {
+    if held.applicant == applicant { places.has(held.quota) }
+  }
+
+  prove every place in places {
+    any held in outcome { held.applicant == applicant and held.quota == place }
+  }
+
+  preferred = market.options(applicant)
+    .filter(quota => places.all(place => market.prefers(applicant, quota, place)))
+  prove every quota in preferred { is_rejected(market, outcome, applicant, quota) }
+  prove every quota in 0..market.quotas.size {
+    if is_rejected(market, outcome, applicant, quota) { preferred.has(quota) }
+  }
+
+  preferred.map(quota => reject(market, outcome, cutoffs, applicant, quota))
+}
+
+fn reject(
+  market: Market,
+  outcome: [Admission],
+  cutoffs: [Cutoff],
+  applicant: Size,
+  quota: Size,
+) -> Rejection {
+  proved require is_outcome(market, outcome) and are_cutoffs(market, outcome, cutoffs)
+  proved require is_rejected(market, outcome, applicant, quota)
+  claim result.quota == quota and is_true_of(market, outcome, applicant, result)
+
+  Rejection {
+    quota,
+    reason: reason(market.quotas[quota].places, cutoffs[quota], market.rank_of(applicant, quota)),
+  }
+}
+
+fn reason(places: Int, cutoff: Cutoff, rank: Size) -> Reason {
+  if cutoff.filled < places { return :place_left_empty }
+  last = cutoff.rank else return :no_places
+  if last < rank { :below_cutoff(last) } else { :passed_over(last) }
+}
