@@ -1,8 +1,10 @@
 import cli
 import io
 import system
+import ./decisions
 import ./deferred
 import ./intake
+import ./letters
 import ./offer_list
 import ./season { OldModuleError, Season }
 
@@ -10,12 +12,27 @@ import ./season { OldModuleError, Season }
 data Options { command: Command }
 
 type Command =
-  | offers(file: cli.FileOrDash)  // list each applicant's place, as CSV
+  | offers(file: cli.FileOrDash)            // list each applicant's place, as CSV
+  | explain(file: cli.FileOrDash, Explain)  // give each applicant the cutoffs that they missed
+
+data Explain {
+  applicant: Int?,  // only the one with this application number
+}
 
 Options is cli.Cli { command as "COMMAND" }
+Explain is cli.Cli { applicant as "--applicant NUMBER" }
+
+data NoSuchApplicant { number: Int }
 
 fn load(file: cli.FileOrDash) -> Season {
   Season.of(intake.parse(io.reader_or_stdin(file.path()).read_all()))
+}
+
+fn explain(season: Season, only: Int?) -> Text {
+  all = decisions.decide(season.market, deferred.admit(season.market))
+  number = only else return letters.to_everyone(season, all)
+  applicant = season.applicants.get(number) else fail NoSuchApplicant { number }
+  letters.to_one(season, applicant, all[applicant])
 }
 
 // Returns what the command prints.
@@ -25,6 +42,7 @@ fn run(command: Command) -> Text {
       season = load(file)
       offer_list.text(season, deferred.admit(season.market))
     }
+    :explain(file, options) => explain(load(file), options.applicant)
   }
 }
 
@@ -38,6 +56,7 @@ fn main() -> u8 {
     return match e {
       io.Error(error) => report_error(2, "{error}")
       intake.Invalid(error) => report_error(2, error.message)
+      NoSuchApplicant(error) => report_error(2, "there's no applicant {error.number}")
       OldModuleError(error) => report_error(1, "the old module {error.message}")
     }
   }

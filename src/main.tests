@@ -36,3 +36,40 @@ test "input that's missing or wrong is refused" with scenarios {
     expect run_command("offers -", input: small[..100]).exit_code == 2
   })
 }
+
+test "explain gives each applicant the cutoffs that they missed" with scenarios {
+  expected = """
+    Ana (no. 1): Medicine (choice 1), general place
+
+    Ben (no. 2): Nursing (choice 1), general place
+
+    Cleo (no. 3): History (choice 2), general place
+      Not admitted to Nursing (choice 1), at rank 3 with 145 points:
+        the general cutoff was rank 2 with 165 points
+
+    Dev (no. 4): Nursing (choice 1), rural place
+
+    Eli (no. 5): no place
+      Not admitted to Nursing (choice 1), at rank 5 with 125 points:
+        the general cutoff was rank 2 with 165 points
+        the rural cutoff was rank 4 with 125 points (a tie goes to the lower application number)
+      Not admitted to History (choice 2), at rank 3 with 60 points:
+        the general cutoff was rank 2 with 70 points
+    """
+  with_tool(() => {
+    expect run_command("explain small.json") == printed(expected)
+  })
+}
+
+test "explain can pick one applicant" with scenarios {
+  closed = small.replace(`"general": 1}`, `"general": 0}`)
+  expected = """
+    Ana (no. 1): Nursing (choice 2), general place
+      Not admitted to Medicine (choice 1), at rank 1 with 280 points:
+        there are no general places
+    """
+  with_tool(() => {
+    expect run_command("explain - --applicant 1", input: closed) == printed(expected)
+    expect run_command("explain small.json --applicant 6") == refused("there's no applicant 6")
+  })
+}

@@ -9,6 +9,7 @@ pub type Season {
   pub readonly intake: Intake,
   pub readonly market: Market,
   pub readonly ranked: List<List<Ranked>>,  // by program, and then by rank
+  pub readonly applicants: Map<Int, Size>,  // by application number
 }
 
 pub data OldModuleError { message: Text }
@@ -29,7 +30,7 @@ pub fn Season.of(take intake: Intake) -> Season {
 
   market = Market.of(quotas(intake), applications(intake), rankings)
     else fail OldModuleError { message: "didn't rank exactly those who applied" }
-  Season { intake, market, ranked }
+  Season { intake, market, ranked, applicants }
 }
 
 // The order matters: a program's general places come first, so applicants try them first.

@@ -1,0 +1,50 @@
+// Phrases for reports. People count ranks and choices from 1.
+import ./decisions { Rejection }
+import ./old_module { Ranked }
+import ./season { Season }
+
+pub fn person(season: Season, applicant: Size) -> Text {
+  details = season.intake.applicants[applicant]
+  "{details.name} (no. {details.number})"
+}
+
+// The quota's program, and how much the applicant wants it.
+pub fn choice(season: Season, applicant: Size, quota: Size) -> Text {
+  name = season.program_name(quota)
+  choices = season.market.applications[applicant].choices
+  at = choices.find(season.market.quotas[quota].program) else return "{name} (not chosen)"
+  "{name} (choice {at + 1})"
+}
+
+pub fn places(season: Season, applicant: Size, quotas: [Size]) -> Text {
+  if quotas.is_empty() { return "no place" }
+  quotas
+    .map(quota => "{choice(season, applicant, quota)}, {season.place_kind(quota)} place")
+    .join(" and ")
+}
+
+fn ranking(season: Season, quota: Size) -> [Ranked] {
+  season.ranked[season.market.quotas[quota].program]
+}
+
+// A rank in the quota's program, with the points that earned it.
+pub fn standing(season: Season, quota: Size, rank: Size) -> Text {
+  entry = ranking(season, quota).get(rank) else return "someone who didn't apply"
+  "rank {rank + 1} with {entry.points} points"
+}
+
+pub fn reason(season: Season, applicant: Size, rejection: Rejection) -> Text {
+  quota = rejection.quota
+  kind = season.place_kind(quota)
+  match rejection.reason {
+    :no_places => "there are no {kind} places"
+    :below_cutoff(cutoff) => {
+      entries = ranking(season, quota)
+      is_tie = entries[cutoff].points == entries[season.market.rank_of(applicant, quota)].points
+      note = if is_tie { " (a tie goes to the lower application number)" } else { "" }
+      "the {kind} cutoff was {standing(season, quota, cutoff)}{note}"
+    }
+    :place_left_empty => "not every {kind} place was filled"
+    :passed_over(cutoff) => "the last {kind} place went to {standing(season, quota, cutoff)}"
+  }
+}
