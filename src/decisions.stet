@@ -21,6 +21,10 @@ pub data Decision {
   rejections: List<Rejection>,  // from the most wanted program to the least
 }
 
+pub fn Decision.was_passed_over(self) -> Bool {
+  @rejections.any(rejection => is_justified_complaint(rejection.reason))
+}
+
 pub spec fn is_true_of(
   market: Market,
   outcome: [Admission],

@@ -113,6 +113,14 @@ pub spec fn Market.is_eligible(self, applicant: Int, quota: Int) -> Bool {
     }
 }
 
+pub fn Market.may_take(self, applicant: Size, quota: Size) -> Bool {
+  require applicant < @applications.size, quota < @quotas.size
+  claim result == @is_eligible(applicant, quota)
+
+  application = @applications[applicant]
+  application.choices.has(@quotas[quota].program) and @quotas[quota].is_open_to(application)
+}
+
 // Where the quota's program is among the applicant's choices. 0 is the first choice.
 pub spec fn Market.preference(self, applicant: Int, quota: Int) -> Int {
   require 0 <= applicant < @applications.size, 0 <= quota < @quotas.size
@@ -180,7 +188,7 @@ pub fn Market.options(self, applicant: Size) -> List<Size> {
   options
 }
 
-pub fn Quota.is_open_to(self, application: Application) -> Bool {
+fn Quota.is_open_to(self, application: Application) -> Bool {
   application.categories.has(@category else return true)
 }
 
