@@ -1,6 +1,6 @@
 """The Python side of old_module.stet. It only translates: every decision is the old module's."""
 import admissions
-from stet import Ranked
+from stet import Enrollment, Ranked
 
 
 def as_dictionaries(intake):
@@ -22,3 +22,7 @@ def rank(intake):
         [Ranked(each["number"], str(admissions.points(program, each))) for each in rankings[program["name"]]]
         for program in programs
     ]
+
+
+def fill_vacancies(intake):
+    return [Enrollment(*each) for each in admissions.fill_vacancies(*as_dictionaries(intake))]

@@ -5,7 +5,14 @@ import ./intake { Intake }
 // Points are only ever shown, and Python's integers have no limit, so they cross as text.
 pub data Ranked { number: Int, points: Text }
 
+// A general place has no category.
+pub data Enrollment { number: Int, program: Text, category: Text? }
+
 pub port OldModule {
   // Each program's applicants, best first.
   rank(intake: Intake) readonly within forever -> ok(List<List<Ranked>>) | failed(glue.LibraryError)
+
+  // Who has which place after the last vacancy round.
+  fill_vacancies(intake: Intake) readonly within forever
+    -> ok(List<Enrollment>) | failed(glue.LibraryError)
 }

@@ -4,6 +4,7 @@ import ./intake { Intake, general }
 import ./market { Application, Market, Quota }
 import ./old_module { OldModule, Ranked }
 import ./ranking { Ranking }
+import ./rules { Admission, is_outcome }
 
 pub type Season {
   pub readonly intake: Intake,
@@ -11,6 +12,7 @@ pub type Season {
   pub readonly ranked: List<List<Ranked>>,  // by program, and then by rank
   pub readonly applicants: Map<Int, Size>,  // by application number
 }
+  claim every _, applicant in @applicants { applicant < @market.applications.size }
 
 pub data OldModuleError { message: Text }
 
@@ -31,6 +33,32 @@ pub fn Season.of(take intake: Intake) -> Season {
   market = Market.of(quotas(intake), applications(intake), rankings)
     else fail OldModuleError { message: "didn't rank exactly those who applied" }
   Season { intake, market, ranked, applicants }
+}
+
+// Runs the old module's vacancy rounds. An outcome that breaks the rules is kept as it is, for the
+// audit to report.
+pub fn Season.old_outcome(self) -> List<Admission> {
+  claim if succeeds { is_outcome(@market, result) }
+
+  enrollments = match OldModule.fill_vacancies(@intake) {
+    :ok(answer) => answer
+    :failed(error) => fail OldModuleError { message: "failed: {error.message}" }
+    :timed_out | :canceled | :malformed => fail OldModuleError { message: "gave no answer" }
+  }
+
+  var quotas_by_name = Map<(Text, Text?), Size>()
+  for at, quota in @market.quotas { quotas_by_name[(@program_name(at), quota.category)] = at }
+
+  var outcome = List<Admission>()
+  for enrollment in enrollments {
+    quota = quotas_by_name.get((enrollment.program, enrollment.category)) else fail OldModuleError {
+      message: "gave out an unknown kind of place in {enrollment.program}",
+    }
+
+    outcome.push(Admission { applicant: find_applicant(@applicants, enrollment.number), quota })
+  }
+
+  outcome
 }
 
 // The order matters: a program's general places come first, so applicants try them first.

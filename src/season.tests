@@ -1,4 +1,5 @@
 import glue
+import ./old_module { Enrollment }
 import ./samples { small_season }
 
 test "the real Python module ranks the small example" {
@@ -38,4 +39,24 @@ test "a failure in Python is passed on" {
 
   OldModule.rank.answer_next(:malformed)
   expect small_season() fails OldModuleError { message: "gave no answer" }
+}
+
+test "the real Python module fills the small example's places" {
+  pairs = small_season().old_outcome().map(held => (held.applicant, held.quota))
+  expect pairs.sorted() == [(0, 0), (1, 3), (2, 1), (3, 2)]
+}
+
+test "an enrollment has to name an applicant and a kind of place that exist" {
+  season = small_season()
+  OldModule.fill_vacancies.answer_next(:ok([
+    Enrollment { number: 6, program: "History", category: none },
+  ]))
+  expect season.old_outcome() fails OldModuleError { message: "named an unknown applicant: 6" }
+
+  OldModule.fill_vacancies.answer_next(:ok([
+    Enrollment { number: 5, program: "History", category: "rural" },
+  ]))
+  expect season.old_outcome() fails OldModuleError {
+    message: "gave out an unknown kind of place in History",
+  }
 }
