@@ -15,9 +15,7 @@ pub fn to_one(season: Season, applicant: Size, decision: Decision) -> Text {
   for rejections in decision.rejections.chunks_by(
     each => season.market.quotas[each.quota].program
   ) {
-    quota = rejections[0].quota
-    standing = wording.standing(season, quota, season.market.rank_of(applicant, quota))
-    letter.add("  Not admitted to {wording.choice(season, applicant, quota)}, at {standing}:\n")
+    letter.add("  Not admitted to {wording.attempt(season, applicant, rejections[0].quota)}:\n")
     for rejection in rejections {
       letter.add("    {wording.reason(season, applicant, rejection)}\n")
     }

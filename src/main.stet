@@ -1,6 +1,8 @@
 import cli
 import io
 import system
+import ./audit { Audit }
+import ./comparison
 import ./decisions
 import ./deferred
 import ./intake
@@ -12,8 +14,9 @@ import ./season { OldModuleError, Season }
 data Options { command: Command }
 
 type Command =
-  | offers(file: cli.FileOrDash)            // list each applicant's place, as CSV
+  | offers(file: cli.FileOrDash)  // list each applicant's place, as CSV
   | explain(file: cli.FileOrDash, Explain)  // give each applicant the cutoffs that they missed
+  | compare(file: cli.FileOrDash)  // check the old and new outcomes, and list the differences
 
 data Explain {
   applicant: Int?,  // only the one with this application number
@@ -35,6 +38,12 @@ fn explain(season: Season, only: Int?) -> Text {
   letters.to_one(season, applicant, all[applicant])
 }
 
+fn compare(season: Season) -> Text {
+  before = Audit.of(season.market, season.old_outcome())
+  after = Audit.of(season.market, deferred.admit(season.market))
+  comparison.text(season, before, after)
+}
+
 // Returns what the command prints.
 fn run(command: Command) -> Text {
   match command {
@@ -43,6 +52,7 @@ fn run(command: Command) -> Text {
       offer_list.text(season, deferred.admit(season.market))
     }
     :explain(file, options) => explain(load(file), options.applicant)
+    :compare(file) => compare(load(file))
   }
 }
 

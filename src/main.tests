@@ -1,6 +1,7 @@
 // These tests run the real main, and the real Python module, on a simulated machine.
 import server/scenarios { CommandResult, run_command }
-import ./samples { small }
+import ./old_module { Enrollment, OldModule }
+import ./samples { small, small_season }
 
 fn with_tool(scene: fn()) {
   scenarios.run(main, autostart: false, files: [("small.json", small.utf8_lossy())], scene)
@@ -71,5 +72,69 @@ test "explain can pick one applicant" with scenarios {
   with_tool(() => {
     expect run_command("explain - --applicant 1", input: closed) == printed(expected)
     expect run_command("explain small.json --applicant 6") == refused("there's no applicant 6")
+  })
+}
+
+test "compare finds whom the old rounds passed over" with scenarios {
+  expected = """
+                                        Old rounds  Deferred acceptance
+    Applicants with a place                      4                    4
+    Applicants with their first choice           3                    3
+    Applicants with no place                     1                    1
+    Applicants with several places               0                    0
+    Places given to the ineligible               0                    0
+    Capacities exceeded                          0                    0
+    Applicants wrongly passed over               1                    0
+
+    Old rounds: the rules are broken
+      Ben (no. 2) was passed over for Nursing (choice 1), at rank 2 with 165 points:
+        the last general place went to rank 3 with 145 points
+
+    Deferred acceptance: every rule is kept
+
+    Differences: 1 better off, 1 worse off, 0 moved within a program
+      Ben (no. 2) is better off:
+        History (choice 2), general place -> Nursing (choice 1), general place
+      Cleo (no. 3) is worse off:
+        Nursing (choice 1), general place -> History (choice 2), general place
+    """
+  with_tool(() => {
+    expect run_command("compare small.json") == printed(expected)
+  })
+}
+
+test "compare reports every kind of breach, if the old module goes wrong" {
+  OldModule.fill_vacancies.answer_next(:ok([
+    Enrollment { number: 1, program: "Medicine", category: none },
+    Enrollment { number: 1, program: "History", category: none },
+    Enrollment { number: 2, program: "History", category: none },
+    Enrollment { number: 4, program: "Nursing", category: none },
+  ]))
+  report = compare(small_season()).lines()
+  for line in [
+    "  Ana (no. 1) has several places: Medicine (choice 1), general place and History (not chosen), general place",
+    "  Ana (no. 1) isn't eligible for History (not chosen), general place",
+    "  History gave out more than its 1 general place",
+    "    the last general place went to someone who didn't apply",
+    "    not every rural place was filled",
+    "  Dev (no. 4) is moved within a program:",
+    "    no place -> History (choice 2), general place",
+  ] {
+    expect report.has(line)
+  }
+}
+
+test "an empty intake has no differences" with scenarios {
+  with_tool(() => {
+    result = run_command("compare -", input: `{"programs": [], "applicants": []}`)
+    expect result.exit_code == 0 and result.stdout.ends_with("is kept\n\nDifferences: none\n")
+  })
+}
+
+test "if the old module fails, nothing is printed" with scenarios {
+  with_tool(() => {
+    OldModule.fill_vacancies.answer_next(:malformed)
+    expect run_command("compare small.json")
+      == CommandResult { exit_code: 1, stderr: "admissions: the old module gave no answer\n" }
   })
 }

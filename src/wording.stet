@@ -28,9 +28,15 @@ fn ranking(season: Season, quota: Size) -> [Ranked] {
 }
 
 // A rank in the quota's program, with the points that earned it.
-pub fn standing(season: Season, quota: Size, rank: Size) -> Text {
+fn standing(season: Season, quota: Size, rank: Size) -> Text {
   entry = ranking(season, quota).get(rank) else return "someone who didn't apply"
   "rank {rank + 1} with {entry.points} points"
+}
+
+// The quota's program, and where the applicant stands in it.
+pub fn attempt(season: Season, applicant: Size, quota: Size) -> Text {
+  rank = season.market.rank_of(applicant, quota)
+  "{choice(season, applicant, quota)}, at {standing(season, quota, rank)}"
 }
 
 pub fn reason(season: Season, applicant: Size, rejection: Rejection) -> Text {
