@@ -33,7 +33,9 @@ pub data Intake {
   applicants: List<Applicant>,
 }
 
-pub Intake is Json
+Program is Json
+Applicant is Json
+Intake is Json
 
 pub data Invalid { message: Text }
 
@@ -95,4 +97,11 @@ fn Applicant.mistake(self, categories: Set<Name>, programs: Map<Text, Program>) 
   }
 
   none
+}
+
+// JSON that `parse` reads, with a line for each program and each applicant.
+pub fn Intake.to_json(self) -> Text {
+  programs = @programs.map(program => "\n  {json.encode(program)}").join(",")
+  applicants = @applicants.map(applicant => "\n  {json.encode(applicant)}").join(",")
+  "\{\"categories\":{json.encode(@categories)},\n\"programs\":[{programs}\n],\n\"applicants\":[{applicants}\n]}\n"
 }

@@ -6,6 +6,7 @@ import ./comparison
 import ./decisions
 import ./deferred
 import ./intake
+import ./invented { invent }
 import ./letters
 import ./offer_list
 import ./season { OldModuleError, Season }
@@ -17,13 +18,21 @@ type Command =
   | offers(file: cli.FileOrDash)  // list each applicant's place, as CSV
   | explain(file: cli.FileOrDash, Explain)  // give each applicant the cutoffs that they missed
   | compare(file: cli.FileOrDash)  // check the old and new outcomes, and list the differences
+  | invent(Invent)  // make up an intake, as JSON
 
 data Explain {
   applicant: Int?,  // only the one with this application number
 }
 
+data Invent {
+  applicants: Size = 1000,  // how many applicants
+  programs: Size = 12,      // how many programs
+  seed: Int = 1,            // the same seed gives the same intake
+}
+
 Options is cli.Cli { command as "COMMAND" }
 Explain is cli.Cli { applicant as "--applicant NUMBER" }
+Invent is cli.Cli
 
 data NoSuchApplicant { number: Int }
 
@@ -53,6 +62,7 @@ fn run(command: Command) -> Text {
     }
     :explain(file, options) => explain(load(file), options.applicant)
     :compare(file) => compare(load(file))
+    :invent(options) => invent(options.applicants, options.programs, options.seed).to_json()
   }
 }
 
