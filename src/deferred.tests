@@ -83,3 +83,14 @@ fn true_preference(others: World, stated: Person, truth: Person) -> Int {
   truth.choices.find_where(program => program == market.quotas[quota].program)
     else truth.choices.size
 }
+
+test "someone in two categories takes the first that the program lists, though the other is empty" {
+  nothing = Places { general: 0, rural: 0, veteran: 0 }
+  both = Person { is_rural: true, is_veteran: true, choices: [0], points: [2; 3] }
+  world = World {
+    programs: [Places { general: 0, rural: 1, veteran: 1 }, nothing, nothing],
+    people: [both, Person { ..both, is_veteran: false, points: [1; 3] }],
+  }
+
+  expect places(world.market()) == [1, none]
+}

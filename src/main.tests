@@ -138,3 +138,26 @@ test "if the old module fails, nothing is printed" with scenarios {
       == CommandResult { exit_code: 1, stderr: "admissions: the old module gave no answer\n" }
   })
 }
+
+test "the largest numbers are exact, and an applicant may choose nothing" with scenarios {
+  input = concat([
+    `{"programs": [{"name": "Law", "weights": {"x": MAX}, "general": 0},`,
+    `{"name": "Art", "weights": {"y": 1}, "general": 0},`,
+    `{"name": "Música", "weights": {}, "general": MAX}], "applicants": [`,
+    `{"number": 0, "name": "Al", "scores": {}, "choices": []},`,
+    `{"number": MAX, "name": "Zoë", "scores": {"x": MAX, "y": 1},`,
+    `"choices": ["Law", "Art", "Música"]}]}`,
+  ]).replace("MAX", "{Int.max_value()}")
+  expected = """
+    Al (no. 0): no place
+
+    Zoë (no. 9223372036854775807): Música (choice 3), general place
+      Not admitted to Law (choice 1), at rank 1 with 85070591730234615847396907784232501249 points:
+        there are no general places
+      Not admitted to Art (choice 2), at rank 1 with 1 point:
+        there are no general places
+    """
+  with_tool(() => {
+    expect run_command("explain -", input: input) == printed(expected)
+  })
+}

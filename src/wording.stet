@@ -30,7 +30,8 @@ fn ranking(season: Season, quota: Size) -> [Ranked] {
 // A rank in the quota's program, with the points that earned it.
 fn standing(season: Season, quota: Size, rank: Size) -> Text {
   entry = ranking(season, quota).get(rank) else return "someone who didn't apply"
-  "rank {rank + 1} with {entry.points} points"
+  unit = if entry.points == "1" { "point" } else { "points" }
+  "rank {rank + 1} with {entry.points} {unit}"
 }
 
 // The quota's program, and where the applicant stands in it.
