@@ -48,9 +48,6 @@ pub fn Audit.of(market: Market, outcome: [Admission]) -> Audit {
   prove if placed_twice.size > 0 { places_held(outcome, placed_twice[0]) > 1 }
 
   ineligible = outcome.filter(held => not market.may_take(held.applicant, held.quota))
-  prove if ineligible.size > 0 {
-    outcome.has(ineligible[0]) and not keeps_the_rules(market, outcome)
-  }
 
   cutoffs = find_cutoffs(market, outcome)
   overfilled =

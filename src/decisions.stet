@@ -112,10 +112,6 @@ fn rejections(
   proved require applicant < market.applications.size and are_places_of(outcome, applicant, places)
   claim explains(market, outcome, applicant, result)
 
-  prove every held in outcome {
-    if held.applicant == applicant { places.has(held.quota) }
-  }
-
   prove every place in places {
     any held in outcome { held.applicant == applicant and held.quota == place }
   }

@@ -8,7 +8,7 @@ part proofs/deferred
 type Offers {
   held: List<Size?>,   // each applicant's quota
   filled: List<Size>,  // by quota
-  // A quota only considers the ranks below its bar. That starts as everyone, and only ever
+  // A quota only considers the ranks ahead of its bar. That starts as everyone, and only ever
   // tightens, so finding whom to displace takes one pass over the ranking in all.
   bars: List<Size>,
 }
@@ -34,7 +34,7 @@ pub fn admit(market: Market) -> List<Admission> {
   options = all_options(market)
   var offers = Offers.new(market), tried = List.filled(count, Size(0))
   for newcomer in 0..count {
-    invariant offers.is_sound(market) and offers.follows(market, options, tried)
+    // Everyone so far holds an offer, or has tried all of their options.
     invariant every each in 0..newcomer {
       offers.held[each] is not none or tried[each] == options[each].size
     }
@@ -53,7 +53,6 @@ pub fn admit(market: Market) -> List<Admission> {
       invariant every each in newcomer + 1..count { offers.held[each] is none }
       decreases options.sum(list => list.size) - tried.sum()
 
-      proof tries_are_limited(options, tried)
       seeker = offers.consider(market, seeker, options[seeker][tried[seeker]]) else break
       tried[seeker] += 1
     }
@@ -116,7 +115,7 @@ fn Offers.consider(edit self, market: Market, applicant: Size, quota: Size) -> S
 fn lowest_rank_held(market: Market, held: [Size?], quota: Size, bar: Size) -> Size {
   order = market.rankings[market.quotas[quota].program].order
   order[..bar].find_last_where(each => held[each] == quota)
-    else panic("the newest applicant is above the bar")
+    else panic("the newest applicant is ahead of the bar")
 }
 
 // Makes the tentative offers final.
@@ -125,8 +124,6 @@ fn confirm(held: [Size?]) -> List<Admission> {
 
   var outcome = List<Admission>()
   for applicant, offer in held {
-    invariant lists(outcome, held[..applicant])
-
     if offer is some(quota) { outcome.push(Admission { applicant, quota }) }
   }
 

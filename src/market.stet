@@ -165,21 +165,9 @@ pub fn Market.options(self, applicant: Size) -> List<Size> {
       @is_eligible(applicant, quota) and @preference(applicant, quota) < at
     }
 
-    invariant every quota in 0..@quotas.size {
-      if @is_eligible(applicant, quota) and @preference(applicant, quota) < at {
-        options.has(quota)
-      }
-    }
-
-    invariant @are_in_order(applicant, options)
-
     open = @program_quotas[program].filter(quota => @quotas[quota].is_open_to(application))
     prove every quota in open {
       @is_eligible(applicant, quota) and @preference(applicant, quota) == at
-    }
-
-    prove every quota in 0..@quotas.size {
-      if @is_eligible(applicant, quota) and @preference(applicant, quota) == at { open.has(quota) }
     }
 
     options += open

@@ -11,9 +11,6 @@ pub fn Ranking.of(take order: List<Size>) -> Ranking? {
 
   var ranks = Map<Size, Size>()
   for rank, applicant in order {
-    invariant every earlier in 0..rank { ranks.get(order[earlier]) == earlier }
-    invariant every each, earlier in ranks { order.get(earlier) == each }
-
     if ranks.has(applicant) { return none }
     ranks[applicant] = rank
   }

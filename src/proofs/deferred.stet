@@ -70,23 +70,12 @@ proof fn settled_offers_keep_the_rules(
   require lists(outcome, offers.held)
   claim keeps_the_rules(market, outcome)
 
-  prove is_outcome(market, outcome)
   prove every applicant in 0..options.size {
     every quota in 0..market.quotas.size {
       if rules.is_rejected(market, outcome, applicant, quota) {
         market.rank(applicant, quota) >= offers.bars[quota]
       }
     }
-  }
-}
-
-proof fn tries_are_limited(options: [List<Size>], tried: [Size]) {
-  require tried.size == options.size,
-    every each in 0..tried.size { tried[each] <= options[each].size }
-  claim tried.sum() <= options.sum(list => list.size)
-
-  if tried.size > 0 {
-    tries_are_limited(options[..tried.size - 1], tried[..tried.size - 1])
   }
 }
 
@@ -117,7 +106,6 @@ proof fn holders_fill_the_ranks_ahead(
   order = market.rankings[market.quotas[quota].program].order
   ahead = order[..market.rank(applicant, quota)]
   prove not rules.has_complaint(market, outcome, applicant, quota)
-  prove every held in holders { order[market.rank(held.applicant, quota)] == held.applicant }
   prove every held in holders {
     market.rank(held.applicant, quota) < market.rank(applicant, quota)
   }
@@ -129,11 +117,4 @@ proof fn holders_fill_the_ranks_ahead(
 proof fn applicants_are_distinct(outcome: [Admission]) {
   require every held in outcome { places_held(outcome, held.applicant) <= 1 }
   claim outcome.all_distinct(held => held.applicant)
-
-  prove every later in 0..outcome.size {
-    every earlier in 0..later { outcome[earlier].applicant != outcome[later].applicant }
-  } by {
-    prove places_held(outcome[later..], outcome[later].applicant) >= 1
-    prove places_held(outcome[..later], outcome[later].applicant) == 0
-  }
 }
