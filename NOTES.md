@@ -18,3 +18,14 @@
 5. Every rejection is explained by a true cutoff, which the applicant really missed.
 6. The check of an outcome reports every breach of rules 1 to 4, and nothing else.
 7. The rankings are the old module's, unchanged.
+
+## Other rules
+- Applicants prefer programs, not kinds of place. Missing a program's general place and getting its
+  reserved one is no rejection, and `compare` counts a change of kind as neither better nor worse.
+- All of a program's places use the same ranking, and there's no minimum score.
+- An explanation covers only the choices above the applicant's place, and names no other applicant.
+- A whole file is refused for an unknown field, program or category, a repeated program, application
+  number or choice, a missing score that a chosen program weighs, a category called "general", or a
+  name that's blank or has control characters. Names have to match exactly.
+- An applicant may choose nothing, and a program may have no places.
+- In the CSV, a name that a spreadsheet would run as a formula gets a `'` in front.
