@@ -1,71 +1,199 @@
 #!/usr/bin/env python3
 """Runs the built program at a large university's size, and judges what it prints by SPEC.md's words.
 
-This shares no code with the program or the old module, so it covers what the proofs don't: reading
-the file, ranking, turning names into positions and back, and printing.
+This shares no code with the program, and only asks the old module for the outcome of its rounds. So
+it covers what the proofs don't: reading the file, ranking, the calls to Python, and printing.
 """
 import collections
 import csv
+import itertools
 import json
 import os
 import re
 import subprocess
+import sys
+from pathlib import Path
+
+sys.dont_write_bytecode = True
+sys.path.insert(0, str(Path(__file__).resolve().parent.parent / "legacy"))
+
+from admissions import fill_vacancies
 
 
 def run(*arguments):
     return subprocess.run([os.environ["PROGRAM"], *arguments], check=True, stdout=subprocess.PIPE, text=True).stdout
 
 
-source = run("invent", "--applicants", "50000", "--programs", "120", "--seed", "7")
-with open("intake.json", "w") as file:
-    file.write(source)
-intake = json.loads(source)
-applicants = intake["applicants"]
-weights = {program["name"]: program["weights"] for program in intake["programs"]}
-places = {program["name"]: {"general": program["general"], **program["reserved"]} for program in intake["programs"]}
+def assert_same_lines(printed, expected):
+    for line, wanted in itertools.zip_longest(printed, expected):
+        assert line == wanted, f"printed {line!r}, but expected {wanted!r}"
 
-queues = collections.defaultdict(list)
-for applicant in applicants:
-    for program in applicant["choices"]:
-        points = sum(weight * applicant["scores"][subject] for subject, weight in weights[program].items())
-        queues[program].append((-points, applicant["number"]))
 
-# (rank, points), by (program, application number)
-standings = {
-    (program, number): (rank, -negated)
-    for program, queue in queues.items()
-    for rank, (negated, number) in enumerate(sorted(queue), 1)
-}
+class Intake:
+    """A quota is a (program, kind of place), and an outcome is a quota by application number."""
 
-rows = list(csv.DictReader(run("offers", "intake.json").splitlines()))
-assert [int(row["number"]) for row in rows] == [applicant["number"] for applicant in applicants], "one row each"
+    def __init__(self, source):
+        data = json.loads(source)
+        self.programs, self.applicants = data["programs"], data["applicants"]
+        self.places = {each["name"]: {"general": each["general"], **each["reserved"]} for each in self.programs}
 
-holders = collections.defaultdict(list)
-for applicant, row in zip(applicants, rows):
-    if row["program"]:
-        assert row["program"] in applicant["choices"], f"not chosen: {row}"
-        assert row["place"] in ["general", *applicant["categories"]], f"not eligible: {row}"
-        holders[row["program"], row["place"]].append(standings[row["program"], applicant["number"]])
-for (program, kind), held in holders.items():
-    assert len(held) <= places[program][kind], f"over capacity: {program}, {kind}"
-cutoffs = {quota: max(held) for quota, held in holders.items()}
+        weights = {program["name"]: program["weights"] for program in self.programs}
+        queues = collections.defaultdict(list)
+        for applicant in self.applicants:
+            for program in applicant["choices"]:
+                points = sum(weight * applicant["scores"][subject] for subject, weight in weights[program].items())
+                queues[program].append((-points, applicant["number"]))
 
-letters = run("explain", "intake.json").split("\n\n")
-for applicant, row, letter in zip(applicants, rows, letters, strict=True):
-    expected = []
-    for program in applicant["choices"]:
-        if program == row["program"]:
-            break
-        own = standings[program, applicant["number"]]
-        expected.append(own)
-        for kind, count in places[program].items():
-            if kind in ["general", *applicant["categories"]]:
-                assert len(holders[program, kind]) == count, f"an empty place in {program}: {row}"
-                assert cutoffs[program, kind] < own, f"passed over for {program}: {row}"
-                expected.append(cutoffs[program, kind])
-    quoted = [(int(rank), int(points)) for rank, points in re.findall(r"rank (\d+) with (\d+) point", letter)]
-    assert quoted == expected, letter
+        # (rank, points), by (program, application number)
+        self.standings = {
+            (program, number): (rank, -negated)
+            for program, queue in queues.items()
+            for rank, (negated, number) in enumerate(sorted(queue), 1)
+        }
 
-report = run("compare", "intake.json")
-assert "Old rounds: the rules are broken\n" in report
-assert "Deferred acceptance: every rule is kept\n" in report
+    def kinds(self, applicant, program):
+        return [kind for kind in self.places[program] if kind in ["general", *applicant["categories"]]]
+
+    def holders(self, outcome):
+        """The standings of each quota's holders, best first."""
+        holders = collections.defaultdict(list)
+        for number, quota in outcome.items():
+            holders[quota].append(self.standings[quota[0], number])
+        for held in holders.values():
+            held.sort()
+        return holders
+
+    def old_outcome(self):
+        enrollments = fill_vacancies(self.programs, self.applicants)
+        return {number: (program, category or "general") for number, program, category in enrollments}
+
+
+def missed(applicant, outcome):
+    """The programs that the applicant would rather have."""
+    program, _ = outcome.get(applicant["number"], (None, None))
+    return list(itertools.takewhile(lambda choice: choice != program, applicant["choices"]))
+
+
+def person(applicant):
+    return f"{applicant['name']} (no. {applicant['number']})"
+
+
+def choice(applicant, program):
+    return f"{program} (choice {applicant['choices'].index(program) + 1})"
+
+
+def place(applicant, outcome):
+    quota = outcome.get(applicant["number"])
+    return f"{choice(applicant, quota[0])}, {quota[1]} place" if quota else "no place"
+
+
+def standing(rank, points):
+    return f"rank {rank} with {points} {'point' if points == 1 else 'points'}"
+
+
+def check_offers(intake, printed):
+    """Returns the outcome that was printed."""
+    rows = list(csv.DictReader(printed.splitlines()))
+    assert [int(row["number"]) for row in rows] == [each["number"] for each in intake.applicants], "one row each"
+
+    outcome = {}
+    for applicant, row in zip(intake.applicants, rows):
+        if row["program"]:
+            assert row["program"] in applicant["choices"], f"not chosen: {row}"
+            assert row["place"] in intake.kinds(applicant, row["program"]), f"not eligible: {row}"
+            outcome[applicant["number"]] = row["program"], row["place"]
+    for (program, kind), held in intake.holders(outcome).items():
+        assert len(held) <= intake.places[program][kind], f"over capacity: {program}, {kind}"
+    return outcome
+
+
+def check_letters(intake, outcome, printed):
+    holders = intake.holders(outcome)
+    for applicant, letter in zip(intake.applicants, printed.split("\n\n"), strict=True):
+        expected = []
+        for program in missed(applicant, outcome):
+            own = intake.standings[program, applicant["number"]]
+            expected.append(own)
+            for kind in intake.kinds(applicant, program):
+                held = holders[program, kind]
+                assert len(held) == intake.places[program][kind], f"an empty place in {program}: {applicant}"
+                assert held[-1] < own, f"passed over for {program}: {applicant}"
+                expected.append(held[-1])
+        quoted = [(int(rank), int(points)) for rank, points in re.findall(r"rank (\d+) with (\d+) point", letter)]
+        assert quoted == expected, letter
+
+
+def complaints(intake, outcome):
+    """The report's lines for each applicant who was passed over, by application number."""
+    holders, found = intake.holders(outcome), collections.defaultdict(list)
+    for applicant in intake.applicants:
+        for program in missed(applicant, outcome):
+            own = intake.standings[program, applicant["number"]]
+            for kind in intake.kinds(applicant, program):
+                held = holders[program, kind]
+                if len(held) < intake.places[program][kind]:
+                    reason = f"not every {kind} place was filled"
+                elif held and own < held[-1]:
+                    reason = f"the last {kind} place went to {standing(*held[-1])}"
+                else:
+                    continue
+                found[applicant["number"]] += [
+                    f"  {person(applicant)} was passed over for {choice(applicant, program)}, at {standing(*own)}:",
+                    f"    {reason}",
+                ]
+    return found
+
+
+def differences(intake, old, new):
+    counts, lines = {"better off": 0, "worse off": 0, "moved within a program": 0}, []
+    for applicant in intake.applicants:
+        if old.get(applicant["number"]) != new.get(applicant["number"]):
+            gain = len(missed(applicant, old)) - len(missed(applicant, new))
+            change = "better off" if gain > 0 else "worse off" if gain < 0 else "moved within a program"
+            counts[change] += 1
+            lines += [f"  {person(applicant)} is {change}:", f"    {place(applicant, old)} -> {place(applicant, new)}"]
+    assert len({0, *counts.values()}) == 4, "this intake wouldn't show totals that were mixed up"
+    return ["Differences: " + ", ".join(f"{count:,} {change}" for change, count in counts.items()), *lines]
+
+
+def totals(intake, outcome):
+    placed = [applicant for applicant in intake.applicants if applicant["number"] in outcome]
+    return {
+        "Applicants with a place": len(placed),
+        "Applicants with their first choice": sum(not missed(applicant, outcome) for applicant in placed),
+        "Applicants with no place": len(intake.applicants) - len(placed),
+        "Applicants with several places": 0,
+        "Places given to the ineligible": 0,
+        "Capacities exceeded": 0,
+        "Applicants wrongly passed over": len(complaints(intake, outcome)),
+    }
+
+
+def check_comparison(intake, new, printed):
+    old = intake.old_outcome()
+    before, after = totals(intake, old), totals(intake, new)
+    assert len({*before.values(), *after.values()}) == 8, "this intake wouldn't show totals that were mixed up"
+    rows = [("", "Old rounds", "Deferred acceptance")]
+    rows += [(label, f"{before[label]:,}", f"{after[label]:,}") for label in before]
+    expected = [
+        *(f"{label:34}  {left:>10}  {right:>19}" for label, left, right in rows),
+        "",
+        "Old rounds: the rules are broken",
+        *itertools.chain.from_iterable(complaints(intake, old).values()),
+        "",
+        "Deferred acceptance: every rule is kept",
+        "",
+        *differences(intake, old, new),
+    ]
+    assert_same_lines(printed.splitlines(), expected)
+
+
+def check(source):
+    Path("intake.json").write_text(source)
+    intake = Intake(source)
+    outcome = check_offers(intake, run("offers", "intake.json"))
+    check_letters(intake, outcome, run("explain", "intake.json"))
+    check_comparison(intake, outcome, run("compare", "intake.json"))
+
+
+check(run("invent", "--applicants", "50000", "--programs", "120", "--seed", "7"))
