@@ -9,7 +9,7 @@ import csv
 import itertools
 import json
 import os
-import re
+import random
 import subprocess
 import sys
 from pathlib import Path
@@ -67,6 +67,25 @@ class Intake:
         enrollments = fill_vacancies(self.programs, self.applicants)
         return {number: (program, category or "general") for number, program, category in enrollments}
 
+    def textbook_outcome(self):
+        """In each round, all who have no offer ask their next quota, which keeps the best that it has seen."""
+        untried = {
+            each["number"]: [(program, kind) for program in each["choices"] for kind in self.kinds(each, program)]
+            for each in self.applicants
+        }
+        queues, refused = collections.defaultdict(list), list(untried)
+        while refused:
+            for number in refused:
+                if untried[number]:
+                    quota = untried[number].pop(0)
+                    queues[quota].append((self.standings[quota[0], number], number))
+            refused = []
+            for (program, kind), queue in queues.items():
+                queue.sort()
+                while len(queue) > self.places[program][kind]:
+                    refused.append(queue.pop()[1])
+        return {number: quota for quota, queue in queues.items() for _, number in queue}
+
 
 def missed(applicant, outcome):
     """The programs that the applicant would rather have."""
@@ -98,29 +117,34 @@ def check_offers(intake, printed):
 
     outcome = {}
     for applicant, row in zip(intake.applicants, rows):
+        assert row["name"] == applicant["name"], f"someone else's name: {row}"
         if row["program"]:
             assert row["program"] in applicant["choices"], f"not chosen: {row}"
             assert row["place"] in intake.kinds(applicant, row["program"]), f"not eligible: {row}"
             outcome[applicant["number"]] = row["program"], row["place"]
     for (program, kind), held in intake.holders(outcome).items():
         assert len(held) <= intake.places[program][kind], f"over capacity: {program}, {kind}"
+    assert outcome == intake.textbook_outcome(), "not the outcome of deferred acceptance"
     return outcome
 
 
 def check_letters(intake, outcome, printed):
     holders = intake.holders(outcome)
     for applicant, letter in zip(intake.applicants, printed.split("\n\n"), strict=True):
-        expected = []
+        expected = [f"{person(applicant)}: {place(applicant, outcome)}"]
         for program in missed(applicant, outcome):
             own = intake.standings[program, applicant["number"]]
-            expected.append(own)
+            expected.append(f"  Not admitted to {choice(applicant, program)}, at {standing(*own)}:")
             for kind in intake.kinds(applicant, program):
                 held = holders[program, kind]
                 assert len(held) == intake.places[program][kind], f"an empty place in {program}: {applicant}"
-                assert held[-1] < own, f"passed over for {program}: {applicant}"
-                expected.append(held[-1])
-        quoted = [(int(rank), int(points)) for rank, points in re.findall(r"rank (\d+) with (\d+) point", letter)]
-        assert quoted == expected, letter
+                if held:
+                    assert held[-1] < own, f"passed over for {program}: {applicant}"
+                    note = " (a tie goes to the lower application number)" if held[-1][1] == own[1] else ""
+                    expected.append(f"    the {kind} cutoff was {standing(*held[-1])}{note}")
+                else:
+                    expected.append(f"    there are no {kind} places")
+        assert_same_lines(letter.splitlines(), expected)
 
 
 def complaints(intake, outcome):
@@ -188,6 +212,23 @@ def check_comparison(intake, new, printed):
     assert_same_lines(printed.splitlines(), expected)
 
 
+def scrambled(source):
+    """An invented intake is tidy. This one has nothing in order, many ties, and quotas with no places."""
+    data, rng = json.loads(source), random.Random(1)
+    rng.shuffle(data["programs"])
+    for program in data["programs"]:
+        program["general"] = rng.choice([0, 1, 1, 1, 2]) * program["general"]
+        categories = rng.sample(data["categories"], len(data["categories"]))
+        program["reserved"] = {category: rng.choice([0, 5, 20]) for category in categories}
+    for applicant, number in zip(data["applicants"], rng.sample(range(10**6), len(data["applicants"]))):
+        applicant["number"] = number
+        applicant["scores"] = {subject: score // 200 for subject, score in applicant["scores"].items()}
+        rng.shuffle(applicant["categories"])
+        if rng.random() < 0.02:
+            applicant["choices"] = []
+    return json.dumps(data)
+
+
 def check(source):
     Path("intake.json").write_text(source)
     intake = Intake(source)
@@ -197,3 +238,4 @@ def check(source):
 
 
 check(run("invent", "--applicants", "50000", "--programs", "120", "--seed", "7"))
+check(scrambled(run("invent", "--applicants", "5000", "--programs", "40", "--seed", "8")))
