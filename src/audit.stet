@@ -1,15 +1,52 @@
 // Checks any outcome against the rules, whoever produced it.
 import ./cutoffs { find_cutoffs }
-import ./decisions { Decision, decide, is_justified_complaint }
+import ./decisions { Decision, are_decisions, decide }
 import ./market { Market }
 import ./rules { Admission, has_complaint, is_outcome, keeps_the_rules, places_filled, places_held }
 
 pub data Audit {
-  decisions: List<Decision>,  // by applicant
-  placed_twice: List<Size>,   // applicants
+  outcome: ProofOnly<List<Admission>>,  // what was checked
+  decisions: List<Decision>,            // by applicant
+  placed_twice: List<Size>,             // applicants
   ineligible: List<Admission>,
   overfilled: List<Size>,   // quotas
   passed_over: List<Size>,  // applicants
+}
+
+// The decisions are true of the outcome, and the lists have each of its breaches and nothing else.
+pub spec fn Audit.is_exact(self, market: Market) -> Bool {
+  applicants = market.applications.size
+  is_outcome(market, @outcome)
+    and are_decisions(market, @outcome, @decisions)
+    and lists_just(@placed_twice, applicants, applicant => places_held(@outcome, applicant) > 1)
+    and @ineligible == @outcome.filter(held => not market.is_eligible(held.applicant, held.quota))
+    and lists_just(@overfilled, market.quotas.size, quota => is_overfilled(market, @outcome, quota))
+    and lists_just(
+      @passed_over,
+      applicants,
+      applicant => is_passed_over(market, @outcome, applicant),
+    )
+}
+
+// The list has each position below `count` that passes the test, once and in order, and no others.
+spec fn lists_just(positions: [Size], count: Int, test: fn(Int) -> Bool) -> Bool {
+  (every at in positions { at < count and test(at) })
+    and (every at in 0..count {
+      if test(at) { positions.has(at) }
+    })
+    and every later in 0..positions.size {
+      every earlier in 0..later { positions[earlier] < positions[later] }
+    }
+}
+
+spec fn is_overfilled(market: Market, outcome: [Admission], quota: Int) -> Bool {
+  0 <= quota < market.quotas.size and places_filled(outcome, quota) > market.quotas[quota].places
+}
+
+spec fn is_passed_over(market: Market, outcome: [Admission], applicant: Int) -> Bool {
+  require is_outcome(market, outcome)
+
+  any quota in 0..market.quotas.size { has_complaint(market, outcome, applicant, quota) }
 }
 
 pub fn Audit.is_clean(self) -> Bool {
@@ -22,22 +59,7 @@ pub fn Audit.is_clean(self) -> Bool {
 pub fn Audit.of(market: Market, outcome: [Admission]) -> Audit {
   proved require is_outcome(market, outcome)
   claim result.is_clean() == keeps_the_rules(market, outcome)
-  claim every applicant in 0..market.applications.size {
-    result.placed_twice.has(applicant) == (places_held(outcome, applicant) > 1)
-  }
-
-  claim every held in outcome {
-    result.ineligible.has(held) == not market.is_eligible(held.applicant, held.quota)
-  }
-
-  claim every quota in 0..market.quotas.size {
-    result.overfilled.has(quota) == (places_filled(outcome, quota) > market.quotas[quota].places)
-  }
-
-  claim every applicant in 0..market.applications.size {
-    result.passed_over.has(applicant)
-      == any quota in 0..market.quotas.size { has_complaint(market, outcome, applicant, quota) }
-  }
+  claim result.outcome == outcome and result.is_exact(market)
 
   decisions = decide(market, outcome)
   prove every applicant, decision in decisions {
@@ -61,13 +83,24 @@ pub fn Audit.of(market: Market, outcome: [Admission]) -> Audit {
     any quota in 0..market.quotas.size { has_complaint(market, outcome, passed_over[0], quota) }
   }
 
-  Audit { decisions, placed_twice, ineligible, overfilled, passed_over }
+  Audit {
+    outcome: proof_only(outcome),
+    decisions,
+    placed_twice,
+    ineligible,
+    overfilled,
+    passed_over,
+  }
 }
 
 fn positions_where(count: Size, test: fn(Size) -> Bool) -> List<Size> {
   claim every at in result { at < count and test(at) }
   claim every at in 0..count {
     if test(at) { result.has(at) }
+  }
+
+  claim every later in 0..result.size {
+    every earlier in 0..later { result[earlier] < result[later] }
   }
 
   var positions = List<Size>()

@@ -32,3 +32,10 @@ test "a place that's held by someone ranked lower gives a complaint" {
   expect found.passed_over == [3]
   expect found.decisions[3].rejections[1] == Rejection { quota: 2, reason: :passed_over(4) }
 }
+
+test "each breach is listed once, however often it's repeated, and nothing else is" {
+  found = audit([(3, 2), (0, 0), (2, 3), (0, 0), (1, 1), (0, 0)])
+  expect found.placed_twice == [0] and found.overfilled == [0]
+  expect found.ineligible.is_empty() and found.passed_over.is_empty()
+  expect found.decisions.map(decision => decision.places) == [[0, 0, 0], [1], [3], [2], []]
+}

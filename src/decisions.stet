@@ -69,14 +69,19 @@ pub spec fn are_places_of(outcome: [Admission], applicant: Int, places: [Size]) 
   places == outcome.filter(held => held.applicant == applicant).map(held => held.quota)
 }
 
-// Returns each applicant's decision.
-pub fn decide(market: Market, outcome: [Admission]) -> List<Decision> {
-  proved require is_outcome(market, outcome)
-  claim result.size == market.applications.size
-  claim every applicant, decision in result {
+pub spec fn are_decisions(market: Market, outcome: [Admission], decisions: [Decision]) -> Bool {
+  require is_outcome(market, outcome)
+
+  decisions.size == market.applications.size and every applicant, decision in decisions {
     are_places_of(outcome, applicant, decision.places)
       and explains(market, outcome, applicant, decision.rejections)
   }
+}
+
+// Returns each applicant's decision.
+pub fn decide(market: Market, outcome: [Admission]) -> List<Decision> {
+  proved require is_outcome(market, outcome)
+  claim are_decisions(market, outcome, result)
 
   cutoffs = find_cutoffs(market, outcome)
   places = places_by_applicant(market, outcome)
