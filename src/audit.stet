@@ -1,7 +1,7 @@
 // Checks any outcome against the rules, whoever produced it.
 import ./cutoffs { find_cutoffs }
 import ./decisions { Decision, are_decisions, decide }
-import ./market { Market }
+import ./market { Market, is_ascending }
 import ./rules { Admission, has_complaint, is_outcome, keeps_the_rules, places_filled, places_held }
 
 pub data Audit {
@@ -34,9 +34,7 @@ spec fn lists_just(positions: [Size], count: Int, test: fn(Int) -> Bool) -> Bool
     and (every at in 0..count {
       if test(at) { positions.has(at) }
     })
-    and every later in 0..positions.size {
-      every earlier in 0..later { positions[earlier] < positions[later] }
-    }
+    and is_ascending(positions)
 }
 
 spec fn is_overfilled(market: Market, outcome: [Admission], quota: Int) -> Bool {
@@ -99,9 +97,7 @@ fn positions_where(count: Size, test: fn(Size) -> Bool) -> List<Size> {
     if test(at) { result.has(at) }
   }
 
-  claim every later in 0..result.size {
-    every earlier in 0..later { result[earlier] < result[later] }
-  }
+  claim is_ascending(result)
 
   var positions = List<Size>()
   for at in 0..count {

@@ -48,7 +48,7 @@ pub spec fn is_true_of(
   }
 }
 
-// Every rejection is listed, and every one that's listed is true.
+// Every rejection is listed, once and in order, and every one that's listed is true.
 pub spec fn explains(
   market: Market,
   outcome: [Admission],
@@ -58,6 +58,11 @@ pub spec fn explains(
   require is_outcome(market, outcome)
 
   (every rejection in rejections { is_true_of(market, outcome, applicant, rejection) })
+    and (every later in 0..rejections.size {
+      every earlier in 0..later {
+        market.tries_before(applicant, rejections[earlier].quota, rejections[later].quota)
+      }
+    })
     and every quota in 0..market.quotas.size {
       if is_rejected(market, outcome, applicant, quota) {
         any rejection in rejections { rejection.quota == quota }

@@ -35,14 +35,21 @@ pub spec fn are_consistent(
     }
 }
 
-// Each program's group has all of its quotas, and no others.
+// Each program's group has all of its quotas in order, and no others.
 spec fn is_grouping(groups: [List<Size>], quotas: [Quota]) -> Bool {
   (every at, quota in quotas {
     quota.program < groups.size and groups[quota.program].has(at)
   })
     and every program, group in groups {
-      every at in group { at < quotas.size and quotas[at].program == program }
+      is_ascending(group)
+        and every at in group { at < quotas.size and quotas[at].program == program }
     }
+}
+
+pub spec fn is_ascending(positions: [Size]) -> Bool {
+  every later in 0..positions.size {
+    every earlier in 0..later { positions[earlier] < positions[later] }
+  }
 }
 
 // Returns none unless each program ranks exactly those who chose it.
@@ -139,6 +146,14 @@ pub fn Market.prefers(self, applicant: Size, quota: Size, other: Size) -> Bool {
   wanted < (choices.find(@quotas[other].program) else return true)
 }
 
+// An applicant tries programs in the order of their choices, and one program's quotas in its order.
+pub spec fn Market.tries_before(self, applicant: Int, quota: Int, other: Int) -> Bool {
+  require 0 <= applicant < @applications.size, 0 <= quota < @quotas.size, 0 <= other < @quotas.size
+
+  @preference(applicant, quota) < @preference(applicant, other)
+    or (@preference(applicant, quota) == @preference(applicant, other) and quota < other)
+}
+
 // Where the quota's program ranks the applicant. 0 is the best.
 pub spec fn Market.rank(self, applicant: Int, quota: Int) -> Int {
   require 0 <= quota < @quotas.size
@@ -153,7 +168,7 @@ pub fn Market.rank_of(self, applicant: Size, quota: Size) -> Size {
   @rankings[@quotas[quota].program].rank_of(applicant)
 }
 
-// The quotas that an applicant is eligible for, from the most wanted program to the least.
+// The quotas that an applicant is eligible for, in the order that they try them.
 pub fn Market.options(self, applicant: Size) -> List<Size> {
   require applicant < @applications.size
   claim @are_options(applicant, result)
@@ -192,8 +207,6 @@ pub spec fn Market.are_in_order(self, applicant: Int, options: [Size]) -> Bool {
   require every quota in options { @is_eligible(applicant, quota) }
 
   every later in 0..options.size {
-    every earlier in 0..later {
-      @preference(applicant, options[earlier]) <= @preference(applicant, options[later])
-    }
+    every earlier in 0..later { @tries_before(applicant, options[earlier], options[later]) }
   }
 }
