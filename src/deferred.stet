@@ -1,9 +1,10 @@
 // Deferred acceptance. Each applicant tries their options in order, and a quota holds the best of
 // those who have tried it. An offer is tentative until everyone holds one or has no options left.
 import ./market { Market }
+import ./optimal { has_at_least, is_optimal, is_shut_out, is_stable }
 import ./rules { Admission, is_outcome, keeps_the_rules, places_filled, places_held }
 
-part proofs/deferred
+part proofs/deferred, proofs/optimality
 
 type Offers {
   held: List<Size?>,   // each applicant's quota
@@ -16,6 +17,7 @@ type Offers {
 // The admissions are in the order of their applicants.
 pub fn admit(market: Market) -> List<Admission> {
   claim keeps_the_rules(market, result)
+  claim is_optimal(market, result)
   claim terminates
 
   // The worst harm, in words of its own: nobody is left with nothing if a program that they chose
@@ -45,6 +47,7 @@ pub fn admit(market: Market) -> List<Admission> {
     var seeker: Size = newcomer
     while tried[seeker] < options[seeker].size {
       invariant offers.is_sound(market) and offers.follows(market, options, tried)
+      invariant are_needed(market, offers.bars)
       invariant seeker <= newcomer and offers.held[seeker] is none
       invariant every each in 0..=newcomer {
         each == seeker or offers.held[each] is not none or tried[each] == options[each].size
@@ -53,6 +56,7 @@ pub fn admit(market: Market) -> List<Admission> {
       invariant every each in newcomer + 1..count { offers.held[each] is none }
       decreases options.sum(list => list.size) - tried.sum()
 
+      proof earlier_options_are_barred(market, options, tried, offers, seeker)
       seeker = offers.consider(market, seeker, options[seeker][tried[seeker]]) else break
       tried[seeker] += 1
     }
@@ -60,6 +64,7 @@ pub fn admit(market: Market) -> List<Admission> {
 
   outcome = confirm(offers.held)
   proof settled_offers_keep_the_rules(market, options, tried, offers, outcome)
+  proof settled_offers_are_optimal(market, options, tried, offers, outcome)
   proof the_best_are_not_rejected(market, outcome)
   outcome
 }
@@ -71,7 +76,7 @@ fn all_options(market: Market) -> List<List<Size>> {
 }
 
 fn Offers.new(market: Market) -> Offers {
-  claim result.is_sound(market)
+  claim result.is_sound(market) and are_needed(market, result.bars)
   claim every offer in result.held { offer is none }
 
   Offers {
@@ -86,7 +91,9 @@ fn Offers.consider(edit self, market: Market, applicant: Size, quota: Size) -> S
   proved require @is_sound(market)
     and market.is_eligible(applicant, quota)
     and @held[applicant] is none
-  claim @is_sound(market)
+  proved require are_needed(market, @bars)
+    and have_no_better(market, @bars, @held.with_item_at(applicant, quota))
+  claim @is_sound(market) and are_needed(market, @bars)
   claim every each in 0..@bars.size { @bars[each] <= (old @bars)[each] }
   spec with_applicant = (old @held).with_item_at(applicant, quota)
   claim if result is some(loser) {
@@ -106,8 +113,10 @@ fn Offers.consider(edit self, market: Market, applicant: Size, quota: Size) -> S
     return none
   }
 
-  @bars[quota] = lowest_rank_held(market, @held, quota, @bars[quota])
-  loser = market.rankings[market.quotas[quota].program].order[@bars[quota]]
+  bar = lowest_rank_held(market, @held, quota, @bars[quota])
+  proof tighter_bar_is_needed(market, @bars, @held, quota, bar)
+  @bars[quota] = bar
+  loser = market.rankings[market.quotas[quota].program].order[bar]
   @held[loser] = none
   loser
 }

@@ -1,4 +1,7 @@
+import ./audit { Audit }
+import ./invented { invent }
 import ./samples { Person, Places, UpToTwo, World, small_season }
+import ./season { Season }
 
 // Each applicant's quota.
 fn places(market: Market) -> List<Size?> {
@@ -64,6 +67,25 @@ fn best_left(market: Market, applicant: Int, refused: Set<(Int, Int)>) -> Size? 
 test "it agrees with the textbook" (world: World) {
   market = world.market()
   expect places(market) == textbook_places(market)
+}
+
+test "it agrees with the textbook when there are many programs" {
+  market = Season.of(invent(120, each(1, 7, 20), each(0..4))).market
+  expect places(market) == textbook_places(market)
+}
+
+test "of two fair outcomes, it gives the one that the applicants prefer" {
+  // Each is ranked first by their second choice, so swapping them would keep the rules too.
+  one_place = Places { general: 1, rural: 0, veteran: 0 }
+  person = Person { is_rural: false, is_veteran: false, choices: [0, 1], points: [1, 2, 0] }
+  world = World {
+    programs: [one_place; 3],
+    people: [person, Person { ..person, choices: [1, 0], points: [2, 1, 0] }],
+  }
+
+  swapped = [Admission { applicant: 0, quota: 3 }, Admission { applicant: 1, quota: 0 }]
+  expect Audit.of(world.market(), swapped).is_clean()
+  expect places(world.market()) == [0, 3]
 }
 
 test "nobody gains by misstating their choices or hiding a category" (

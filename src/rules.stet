@@ -63,3 +63,8 @@ pub spec fn keeps_the_rules(market: Market, outcome: [Admission]) -> Bool {
 
   one_place_each and only_the_eligible and within_capacity and nobody_passed_over
 }
+
+pub proof fn applicants_are_distinct(outcome: [Admission]) {
+  require every held in outcome { places_held(outcome, held.applicant) <= 1 }
+  claim outcome.all_distinct(held => held.applicant)
+}

@@ -110,11 +110,6 @@ proof fn holders_fill_the_ranks_ahead(
     market.rank(held.applicant, quota) < market.rank(applicant, quota)
   }
 
-  applicants_are_distinct(outcome)
+  rules.applicants_are_distinct(outcome)
   pigeonhole(holders, held => held.applicant, ahead)
-}
-
-proof fn applicants_are_distinct(outcome: [Admission]) {
-  require every held in outcome { places_held(outcome, held.applicant) <= 1 }
-  claim outcome.all_distinct(held => held.applicant)
 }
