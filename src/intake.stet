@@ -39,15 +39,74 @@ Intake is Json
 
 pub data Invalid { message: Text }
 
+// Each name and application number stands for one thing, and all that's named exists.
+pub spec fn Intake.is_consistent(self) -> Bool {
+  not @categories.has(general)
+    and @programs.all_distinct(program => program.name)
+    and @applicants.all_distinct(applicant => applicant.number)
+    and (every program in @programs {
+      every category, _ in program.reserved { @categories.has(category) }
+    })
+    and every applicant in @applicants { applicant.fits(self) }
+}
+
+pub spec fn Applicant.fits(self, intake: Intake) -> Bool {
+  (every category in @categories { intake.categories.has(category) })
+    and @choices.all_distinct(choice => choice)
+    and every choice in @choices {
+      any program in intake.programs { program.name == choice and @has_scores_for(program) }
+    }
+}
+
+spec fn Applicant.has_scores_for(self, program: Program) -> Bool {
+  every subject, _ in program.weights { @scores.has(subject) }
+}
+
 pub fn parse(source: [u8]) -> Intake {
+  claim if succeeds { result.is_consistent() }
+
   intake = json.decode_strict<Intake>(source) catch e { fail Invalid { message: "{e}" } }
+  check(intake)
+  intake
+}
+
+fn check(intake: Intake) {
+  claim succeeds == intake.is_consistent()
+
   categories = Set.of(intake.categories)
   if categories.has(general) {
     fail Invalid { message: "a category can't be called {general}" }
   }
 
+  check_applicants(intake, categories, check_programs(intake, categories))
+}
+
+spec fn are_by_name(programs: [Program], by_name: Map<Text, Program>) -> Bool {
+  (every program in programs {
+    by_name.get(program.name) is some(found) and identical(found, program)
+  })
+    and every name, _ in by_name {
+      any program in programs { program.name == name }
+    }
+}
+
+// Returns the programs by name.
+fn check_programs(intake: Intake, categories: Set<Name>) -> Map<Text, Program> {
+  claim succeeds
+    == (intake.programs.all_distinct(program => program.name) and every program in intake.programs {
+      every category, _ in program.reserved { categories.has(category) }
+    })
+
+  claim if succeeds { are_by_name(intake.programs, result) }
+
   var programs = Map<Text, Program>()
-  for program in intake.programs {
+  for at, program in intake.programs {
+    invariant are_by_name(intake.programs[..at], programs)
+    invariant intake.programs[..at].all_distinct(each => each.name)
+    invariant every each in intake.programs[..at] {
+      every category, _ in each.reserved { categories.has(category) }
+    }
+
     if programs.has(program.name) {
       fail Invalid { message: "program {program.name} appears twice" }
     }
@@ -59,8 +118,28 @@ pub fn parse(source: [u8]) -> Intake {
     programs[program.name] = program
   }
 
+  programs
+}
+
+fn check_applicants(intake: Intake, categories: Set<Name>, programs: Map<Text, Program>) {
+  proved require every name: Name { categories.has(name) == intake.categories.has(name) }
+  proved require are_by_name(intake.programs, programs)
+  claim succeeds
+    == (intake.applicants.all_distinct(applicant => applicant.number)
+      and every applicant in intake.applicants { applicant.fits(intake) })
+
   var numbers = Set<Int>()
-  for applicant in intake.applicants {
+  for at, applicant in intake.applicants {
+    invariant every each in intake.applicants[..at] {
+      numbers.has(each.number) and each.fits(intake)
+    }
+
+    invariant every number in numbers {
+      any each in intake.applicants[..at] { each.number == number }
+    }
+
+    invariant intake.applicants[..at].all_distinct(each => each.number)
+
     if numbers.has(applicant.number) {
       fail Invalid { message: "applicant {applicant.number} appears twice" }
     }
@@ -71,11 +150,11 @@ pub fn parse(source: [u8]) -> Intake {
 
     numbers.add(applicant.number)
   }
-
-  intake
 }
 
 fn Program.mistake(self, categories: Set<Name>) -> Text? {
+  claim (result is none) == every category, _ in @reserved { categories.has(category) }
+
   for category, _ in @reserved {
     if not categories.has(category) { return "reserves places for an unknown category: {category}" }
   }
@@ -84,6 +163,13 @@ fn Program.mistake(self, categories: Set<Name>) -> Text? {
 }
 
 fn Applicant.mistake(self, categories: Set<Name>, programs: Map<Text, Program>) -> Text? {
+  claim (result is none)
+    == ((every category in @categories { categories.has(category) })
+      and @choices.all_distinct(choice => choice)
+      and every choice in @choices {
+        programs.get(choice) is some(program) and @has_scores_for(program)
+      })
+
   for category in @categories {
     if not categories.has(category) { return "is in an unknown category: {category}" }
   }
