@@ -1,6 +1,9 @@
 // An intake together with the old module's rankings. This is where names and application numbers
 // become the market's positions, and where Python's answers are checked on their way in.
-import ./intake { Intake, general }
+import ./faithful {
+  are_applications_of, are_places_in, are_positions_in, are_quotas_of, are_rankings_of,
+}
+import ./intake { Intake, Program, general }
 import ./market { Application, Market, Quota }
 import ./old_module { OldModule, Ranked }
 import ./ranking { Ranking }
@@ -12,12 +15,22 @@ pub type Season {
   pub readonly ranked: List<List<Ranked>>,  // by program, and then by rank
   pub readonly applicants: Map<Int, Size>,  // by application number
 }
-  claim every _, applicant in @applicants { applicant < @market.applications.size }
+  claim @intake.is_consistent() and are_positions_in(@intake, @applicants)
+  claim are_quotas_of(@intake.programs, @market.quotas)
+  claim are_applications_of(@intake, @market.applications)
+  claim are_rankings_of(@intake, @ranked, @market.rankings)
 
 pub data OldModuleError { message: Text }
 
-// The intake has to be one that `intake.parse` would accept.
 pub fn Season.of(take intake: Intake) -> Season {
+  proved require intake.is_consistent()
+  claim if succeeds { identical(result.intake, old intake) }
+  claim if succeeds {
+    any OldModule.rank(asked) returned answer {
+      identical(asked, result.intake) and answer is :ok(ranked) and ranked == result.ranked
+    }
+  }
+
   ranked = match OldModule.rank(intake) {
     :ok(answer) => answer
     :failed(error) => fail OldModuleError { message: "failed: {error.message}" }
@@ -25,11 +38,7 @@ pub fn Season.of(take intake: Intake) -> Season {
   }
 
   applicants = positions_by_number(intake)
-  rankings = ranked.map(entries => {
-    order = entries.map(entry => find_applicant(applicants, entry.number))
-    Ranking.of(order) else fail OldModuleError { message: "ranked someone twice" }
-  })
-
+  rankings = ranked.map(entries => read_ranking(applicants, entries))
   market = Market.of(quotas(intake), applications(intake), rankings)
     else fail OldModuleError { message: "didn't rank exactly those who applied" }
   Season { intake, market, ranked, applicants }
@@ -61,20 +70,37 @@ pub fn Season.old_outcome(self) -> List<Admission> {
   outcome
 }
 
-// The order matters: a program's general places come first, so applicants try them first.
 fn quotas(intake: Intake) -> List<Quota> {
+  claim are_quotas_of(intake.programs, result)
+
   var all = List<Quota>()
   for program, details in intake.programs {
-    all.push(Quota { program, category: none, places: details.general })
-    for category, places in details.reserved { all.push(Quota { program, category, places }) }
+    invariant are_quotas_of(intake.programs[..program], all)
+
+    all += program_quotas(program, details)
   }
 
   all
 }
 
+// The order matters: a program's general places come first, so applicants try them first.
+fn program_quotas(program: Size, details: Program) -> List<Quota> {
+  claim are_places_in(details, result) and every quota in result { quota.program == program }
+
+  var all: List<Quota> = [Quota { program, category: none, places: details.general }]
+  for category, places in details.reserved { all.push(Quota { program, category, places }) }
+  all
+}
+
 fn applications(intake: Intake) -> List<Application> {
+  claim are_applications_of(intake, result)
+
   var programs = Map<Text, Size>()
-  for at, program in intake.programs { programs[program.name] = at }
+  for at, program in intake.programs {
+    invariant every name, each in programs { each < at and intake.programs[each].name == name }
+
+    programs[program.name] = at
+  }
 
   intake.applicants.map(applicant => Application {
     categories: applicant.categories,
@@ -82,7 +108,20 @@ fn applications(intake: Intake) -> List<Application> {
   })
 }
 
+fn read_ranking(positions: Map<Int, Size>, entries: [Ranked]) -> Ranking {
+  claim if succeeds {
+    result.order.size == entries.size
+      and every rank, applicant in result.order { positions.get(entries[rank].number) == applicant }
+  }
+
+  order = entries.map(entry => find_applicant(positions, entry.number))
+  Ranking.of(order) else fail OldModuleError { message: "ranked someone twice" }
+}
+
 fn positions_by_number(intake: Intake) -> Map<Int, Size> {
+  proved require intake.applicants.all_distinct(applicant => applicant.number)
+  claim are_positions_in(intake, result)
+
   var positions = Map<Int, Size>()
   for at, applicant in intake.applicants { positions[applicant.number] = at }
   positions

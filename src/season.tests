@@ -19,6 +19,11 @@ fn season_ranked_as(numbers: List<List<Int>>) -> Season {
   small_season()
 }
 
+test "the old module's order is kept, whatever the points and application numbers" {
+  season = season_ranked_as([[1], [5, 3, 1, 4, 2], [3, 5, 2]])
+  expect season.market.rankings.map(each => each.order) == [[0], [4, 2, 0, 3, 1], [2, 4, 1]]
+}
+
 test "rankings that don't fit the intake are refused" {
   expect season_ranked_as([[1, 1], [1, 2, 3, 4, 5], [2, 3, 5]]) fails OldModuleError {
     message: "ranked someone twice",
