@@ -1,11 +1,11 @@
 // An intake together with the old module's rankings. This is where names and application numbers
 // become the market's positions, and where Python's answers are checked on their way in.
 import ./faithful {
-  are_applications_of, are_places_in, are_positions_in, are_quotas_of, are_rankings_of,
+  are_applications_of, are_places_in, are_positions_in, are_quotas_of, are_rankings_of, has_number,
 }
 import ./intake { Intake, Program, general }
 import ./market { Application, Market, Quota }
-import ./old_module { OldModule, Ranked }
+import ./old_module { Enrollment, OldModule, Ranked }
 import ./ranking { Ranking }
 import ./rules { Admission, is_outcome }
 
@@ -44,10 +44,33 @@ pub fn Season.of(take intake: Intake) -> Season {
   Season { intake, market, ranked, applicants }
 }
 
+// The old module was given this intake, and the outcome is what it returned, enrollment by
+// enrollment.
+pub spec fn Season.is_old_outcome(self, outcome: [Admission]) -> Bool {
+  any OldModule.fill_vacancies(asked) returned answer {
+    identical(asked, @intake)
+      and answer is :ok(enrollments)
+      and @are_admissions_of(enrollments, outcome)
+  }
+}
+
+spec fn Season.are_admissions_of(self, enrollments: [Enrollment], outcome: [Admission]) -> Bool {
+  outcome.size == enrollments.size and every at, held in outcome {
+    has_number(@intake, held.applicant, enrollments[at].number)
+      and @is_named(held.quota, enrollments[at].program, enrollments[at].category)
+  }
+}
+
+spec fn Season.is_named(self, quota: Size, program: Text, category: Text?) -> Bool {
+  quota < @market.quotas.size
+    and @intake.programs[@market.quotas[quota].program].name == program
+    and @market.quotas[quota].category == category
+}
+
 // Runs the old module's vacancy rounds. An outcome that breaks the rules is kept as it is, for the
 // audit to report.
 pub fn Season.old_outcome(self) -> List<Admission> {
-  claim if succeeds { is_outcome(@market, result) }
+  claim if succeeds { is_outcome(@market, result) and @is_old_outcome(result) }
 
   enrollments = match OldModule.fill_vacancies(@intake) {
     :ok(answer) => answer
@@ -55,11 +78,25 @@ pub fn Season.old_outcome(self) -> List<Admission> {
     :timed_out | :canceled | :malformed => fail OldModuleError { message: "gave no answer" }
   }
 
+  @admissions(enrollments)
+}
+
+fn Season.admissions(self, enrollments: [Enrollment]) -> List<Admission> {
+  claim if succeeds {
+    is_outcome(@market, result) and @are_admissions_of(enrollments, result)
+  }
+
   var quotas_by_name = Map<(Text, Text?), Size>()
-  for at, quota in @market.quotas { quotas_by_name[(@program_name(at), quota.category)] = at }
+  for at, quota in @market.quotas {
+    invariant every name, each in quotas_by_name { @is_named(each, name.0, name.1) }
+
+    quotas_by_name[(@program_name(at), quota.category)] = at
+  }
 
   var outcome = List<Admission>()
-  for enrollment in enrollments {
+  for at, enrollment in enrollments {
+    invariant @are_admissions_of(enrollments[..at], outcome)
+
     quota = quotas_by_name.get((enrollment.program, enrollment.category)) else fail OldModuleError {
       message: "gave out an unknown kind of place in {enrollment.program}",
     }
