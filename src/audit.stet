@@ -29,7 +29,7 @@ pub spec fn Audit.is_exact(self, market: Market) -> Bool {
 }
 
 // The list has each position below `count` that passes the test, once and in order, and no others.
-spec fn lists_just(positions: [Size], count: Int, test: fn(Int) -> Bool) -> Bool {
+pub spec fn lists_just(positions: [Size], count: Int, test: fn(Int) -> Bool) -> Bool {
   (every at in positions { at < count and test(at) })
     and (every at in 0..count {
       if test(at) { positions.has(at) }
@@ -37,14 +37,13 @@ spec fn lists_just(positions: [Size], count: Int, test: fn(Int) -> Bool) -> Bool
     and is_ascending(positions)
 }
 
-spec fn is_overfilled(market: Market, outcome: [Admission], quota: Int) -> Bool {
+pub spec fn is_overfilled(market: Market, outcome: [Admission], quota: Int) -> Bool {
   0 <= quota < market.quotas.size and places_filled(outcome, quota) > market.quotas[quota].places
 }
 
-spec fn is_passed_over(market: Market, outcome: [Admission], applicant: Int) -> Bool {
-  require is_outcome(market, outcome)
-
-  any quota in 0..market.quotas.size { has_complaint(market, outcome, applicant, quota) }
+pub spec fn is_passed_over(market: Market, outcome: [Admission], applicant: Int) -> Bool {
+  is_outcome(market, outcome)
+    and any quota in 0..market.quotas.size { has_complaint(market, outcome, applicant, quota) }
 }
 
 pub fn Audit.is_clean(self) -> Bool {
@@ -60,35 +59,66 @@ pub fn Audit.of(market: Market, outcome: [Admission]) -> Audit {
   claim result.outcome == outcome and result.is_exact(market)
 
   decisions = decide(market, outcome)
+  audit = Audit {
+    outcome: proof_only(outcome),
+    placed_twice: find_placed_twice(market, outcome, decisions),
+    ineligible: outcome.filter(held => not market.may_take(held.applicant, held.quota)),
+    overfilled: find_overfilled(market, outcome),
+    passed_over: find_passed_over(market, outcome, decisions),
+    decisions,
+  }
+
+  proof exact_audit_has_the_right_verdict(market, audit)
+  audit
+}
+
+proof fn exact_audit_has_the_right_verdict(market: Market, audit: Audit) {
+  require audit.is_exact(market)
+  claim audit.is_clean() == keeps_the_rules(market, audit.outcome)
+
+  prove if audit.placed_twice.size > 0 { places_held(audit.outcome, audit.placed_twice[0]) > 1 }
+  prove if audit.overfilled.size > 0 { is_overfilled(market, audit.outcome, audit.overfilled[0]) }
+  prove if audit.passed_over.size > 0 {
+    is_passed_over(market, audit.outcome, audit.passed_over[0])
+  }
+}
+
+fn find_placed_twice(market: Market, outcome: [Admission], decisions: [Decision]) -> List<Size> {
+  proved require is_outcome(market, outcome) and are_decisions(market, outcome, decisions)
+  claim lists_just(
+    result,
+    market.applications.size,
+    applicant => places_held(outcome, applicant) > 1,
+  )
+
   prove every applicant, decision in decisions {
     decision.places.size == places_held(outcome, applicant)
   }
 
-  placed_twice = positions_where(decisions.size, applicant => decisions[applicant].places.size > 1)
-  prove if placed_twice.size > 0 { places_held(outcome, placed_twice[0]) > 1 }
+  positions_where(decisions.size, applicant => decisions[applicant].places.size > 1)
+}
 
-  ineligible = outcome.filter(held => not market.may_take(held.applicant, held.quota))
+fn find_overfilled(market: Market, outcome: [Admission]) -> List<Size> {
+  proved require is_outcome(market, outcome)
+  claim lists_just(result, market.quotas.size, quota => is_overfilled(market, outcome, quota))
 
   cutoffs = find_cutoffs(market, outcome)
-  overfilled =
-    positions_where(cutoffs.size, quota => cutoffs[quota].filled > market.quotas[quota].places)
-  prove if overfilled.size > 0 {
-    places_filled(outcome, overfilled[0]) > market.quotas[overfilled[0]].places
+  positions_where(cutoffs.size, quota => cutoffs[quota].filled > market.quotas[quota].places)
+}
+
+fn find_passed_over(market: Market, outcome: [Admission], decisions: [Decision]) -> List<Size> {
+  proved require is_outcome(market, outcome) and are_decisions(market, outcome, decisions)
+  claim lists_just(
+    result,
+    market.applications.size,
+    applicant => is_passed_over(market, outcome, applicant),
+  )
+
+  prove every applicant, decision in decisions {
+    decision.was_passed_over() == is_passed_over(market, outcome, applicant)
   }
 
-  passed_over = positions_where(decisions.size, applicant => decisions[applicant].was_passed_over())
-  prove if passed_over.size > 0 {
-    any quota in 0..market.quotas.size { has_complaint(market, outcome, passed_over[0], quota) }
-  }
-
-  Audit {
-    outcome: proof_only(outcome),
-    decisions,
-    placed_twice,
-    ineligible,
-    overfilled,
-    passed_over,
-  }
+  positions_where(decisions.size, applicant => decisions[applicant].was_passed_over())
 }
 
 fn positions_where(count: Size, test: fn(Size) -> Bool) -> List<Size> {

@@ -4,12 +4,15 @@ import ./audit { Audit }
 import ./decisions { is_justified_complaint }
 import ./market { Market }
 import ./season { Season }
+import ./totals { Measure }
 import ./wording
 
 const old_title = "Old rounds"
 const new_title = "Deferred acceptance"
 
 pub fn text(season: Season, before: Audit, after: Audit) -> Text {
+  proved require before.is_exact(season.market) and after.is_exact(season.market)
+
   [
     summary(season.market, before, after),
     breaches(season, old_title, before),
@@ -18,39 +21,9 @@ pub fn text(season: Season, before: Audit, after: Audit) -> Text {
   ].join("\n")
 }
 
-table Measure  | label: Str {
-  placed       | "Applicants with a place"
-  first_choice | "Applicants with their first choice"
-  unplaced     | "Applicants with no place"
-  placed_twice | "Applicants with several places"
-  ineligible   | "Places given to the ineligible"
-  overfilled   | "Capacities exceeded"
-  passed_over  | "Applicants wrongly passed over"
-}
-
-fn Measure.count(self, market: Market, audit: Audit) -> Int {
-  match self {
-    :placed => audit.decisions.count(decision => not decision.places.is_empty())
-    :first_choice => count_first_choices(market, audit)
-    :unplaced => audit.decisions.count(decision => decision.places.is_empty())
-    :placed_twice => audit.placed_twice.size
-    :ineligible => audit.ineligible.size
-    :overfilled => audit.overfilled.size
-    :passed_over => audit.passed_over.size
-  }
-}
-
-fn count_first_choices(market: Market, audit: Audit) -> Int {
-  var count = 0
-  for applicant, decision in audit.decisions {
-    first = market.applications[applicant].choices.first() else continue
-    if decision.places.any(quota => market.quotas[quota].program == first) { count += 1 }
-  }
-
-  count
-}
-
 fn summary(market: Market, before: Audit, after: Audit) -> Text {
+  proved require before.is_exact(market) and after.is_exact(market)
+
   var rows: List<List<Text>> = [["", old_title, new_title]]
   for measure in Measure.all {
     rows.push([
