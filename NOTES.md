@@ -22,6 +22,9 @@
 ## Other rules
 - Applicants prefer programs, not kinds of place. Missing a program's general place and getting its
   reserved one is no rejection, and `compare` counts a change of kind as neither better nor worse.
+- `compare` goes by each applicant's best old place, even one that broke a rule. A program that they
+  didn't choose counts as below those that they did, and above no place. Someone who only loses extra
+  places is "left with their best place", a total that's printed only if it isn't 0.
 - All of a program's places use the same ranking, and there's no minimum score.
 - An explanation covers only the choices above the applicant's place, and names no other applicant.
 - A whole file is refused for an unknown field, program or category, a repeated program, application

@@ -71,13 +71,15 @@ table Change | label: Str {
   better     | "better off"
   worse      | "worse off"
   sideways   | "moved within a program"
+  kept_best  | "left with their best place"
 }
 
 // How an applicant's places differ, going by the best that they have in each outcome.
 fn change(market: Market, applicant: Size, before: [Size], after: [Size]) -> Change? {
   if before == after { return none }
   if beats(market, applicant, after, before) { return :better }
-  if beats(market, applicant, before, after) { :worse } else { :sideways }
+  if beats(market, applicant, before, after) { return :worse }
+  if after.all(place => before.has(place)) { :kept_best } else { :sideways }
 }
 
 fn beats(market: Market, applicant: Size, places: [Size], others: [Size]) -> Bool {
@@ -98,7 +100,9 @@ fn differences(season: Season, before: Audit, after: Audit) -> Text {
   }
 
   if changes.is_empty() { return "Differences: none\n" }
-  totals =
-    Change.all.map(kind => "{changes.count(each => each == kind).with_commas()} {kind.label}")
+
+  // Only a faulty old module gives anyone several places, so that total is left out if it's 0.
+  shown = Change.all.filter(kind => kind != :kept_best or changes.has(kind))
+  totals = shown.map(kind => "{changes.count(each => each == kind).with_commas()} {kind.label}")
   "Differences: {totals.join(", ")}\n{lines}"
 }

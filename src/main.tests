@@ -110,18 +110,44 @@ test "compare reports every kind of breach, if the old module goes wrong" {
     Enrollment { number: 2, program: "History", category: none },
     Enrollment { number: 4, program: "Nursing", category: none },
   ]))
-  report = compare(small_season()).lines()
-  for line in [
-    "  Ana (no. 1) has several places: Medicine (choice 1), general place and History (not chosen), general place",
-    "  Ana (no. 1) isn't eligible for History (not chosen), general place",
-    "  History gave out more than its 1 general place",
-    "    the last general place went to someone who didn't apply",
-    "    not every rural place was filled",
-    "  Dev (no. 4) is moved within a program:",
-    "    no place -> History (choice 2), general place",
-  ] {
-    expect report.has(line)
-  }
+  expected = """
+                                        Old rounds  Deferred acceptance
+    Applicants with a place                      3                    4
+    Applicants with their first choice           2                    3
+    Applicants with no place                     2                    1
+    Applicants with several places               1                    0
+    Places given to the ineligible               1                    0
+    Capacities exceeded                          1                    0
+    Applicants wrongly passed over               3                    0
+
+    Old rounds: the rules are broken
+      Ana (no. 1) has several places: Medicine (choice 1), general place and History (not chosen), general place
+      Ana (no. 1) isn't eligible for History (not chosen), general place
+      History gave out more than its 1 general place
+      Ben (no. 2) was passed over for Nursing (choice 1), at rank 2 with 165 points:
+        the last general place went to rank 4 with 125 points
+      Cleo (no. 3) was passed over for Nursing (choice 1), at rank 3 with 145 points:
+        the last general place went to rank 4 with 125 points
+      Cleo (no. 3) was passed over for History (choice 2), at rank 2 with 70 points:
+        the last general place went to someone who didn't apply
+      Eli (no. 5) was passed over for Nursing (choice 1), at rank 5 with 125 points:
+        not every rural place was filled
+      Eli (no. 5) was passed over for History (choice 2), at rank 3 with 60 points:
+        the last general place went to someone who didn't apply
+
+    Deferred acceptance: every rule is kept
+
+    Differences: 2 better off, 0 worse off, 1 moved within a program, 1 left with their best place
+      Ana (no. 1) is left with their best place:
+        Medicine (choice 1), general place and History (not chosen), general place -> Medicine (choice 1), general place
+      Ben (no. 2) is better off:
+        History (choice 2), general place -> Nursing (choice 1), general place
+      Cleo (no. 3) is better off:
+        no place -> History (choice 2), general place
+      Dev (no. 4) is moved within a program:
+        Nursing (choice 1), general place -> Nursing (choice 1), rural place
+    """
+  expect compare(small_season()) == "{expected}\n"
 }
 
 test "an empty intake has no differences" with scenarios {
