@@ -2,6 +2,7 @@
 import unicode
 import ./audit { Audit }
 import ./decisions { is_justified_complaint }
+import ./differences { Change, find_differences }
 import ./market { Market }
 import ./season { Season }
 import ./totals { Measure }
@@ -17,7 +18,7 @@ pub fn text(season: Season, before: Audit, after: Audit) -> Text {
     summary(season.market, before, after),
     breaches(season, old_title, before),
     breaches(season, new_title, after),
-    differences(season, before, after),
+    changes(season, before, after),
   ].join("\n")
 }
 
@@ -67,42 +68,26 @@ fn breaches(season: Season, title: Str, audit: Audit) -> Text {
   lines
 }
 
-table Change | label: Str {
-  better     | "better off"
-  worse      | "worse off"
-  sideways   | "moved within a program"
-  kept_best  | "left with their best place"
-}
+fn changes(season: Season, before: Audit, after: Audit) -> Text {
+  proved require before.is_exact(season.market) and after.is_exact(season.market)
 
-// How an applicant's places differ, going by the best that they have in each outcome.
-fn change(market: Market, applicant: Size, before: [Size], after: [Size]) -> Change? {
-  if before == after { return none }
-  if beats(market, applicant, after, before) { return :better }
-  if beats(market, applicant, before, after) { return :worse }
-  if after.all(place => before.has(place)) { :kept_best } else { :sideways }
-}
+  found = find_differences(season.market, before, after)
+  if found.is_empty() { return "Differences: none\n" }
 
-fn beats(market: Market, applicant: Size, places: [Size], others: [Size]) -> Bool {
-  places.any(place => others.all(other => market.prefers(applicant, place, other)))
-}
-
-fn differences(season: Season, before: Audit, after: Audit) -> Text {
-  var changes = List<Change>(), lines = ""
-  for applicant in 0..season.market.applications.size {
-    had = before.decisions[applicant].places
-    has = after.decisions[applicant].places
-    kind = change(season.market, applicant, had, has) else continue
-    changes.push(kind)
-    lines.add("  {wording.person(season, applicant)} is {kind.label}:\n")
-    lines.add(
-      "    {wording.places(season, applicant, had)} -> {wording.places(season, applicant, has)}\n"
-    )
+  var counts = List<Text>()
+  for change in Change.all {
+    // Only a faulty old module gives anyone several places, so that total is left out if it's 0.
+    count = found.count(each => each.change == change)
+    if change != :kept_best or count > 0 { counts.push("{count.with_commas()} {change.label}") }
   }
 
-  if changes.is_empty() { return "Differences: none\n" }
+  var lines = "Differences: {counts.join(", ")}\n"
+  for each in found {
+    had = wording.places(season, each.applicant, before.decisions[each.applicant].places)
+    has = wording.places(season, each.applicant, after.decisions[each.applicant].places)
+    lines.add("  {wording.person(season, each.applicant)} is {each.change.label}:\n")
+    lines.add("    {had} -> {has}\n")
+  }
 
-  // Only a faulty old module gives anyone several places, so that total is left out if it's 0.
-  shown = Change.all.filter(kind => kind != :kept_best or changes.has(kind))
-  totals = shown.map(kind => "{changes.count(each => each == kind).with_commas()} {kind.label}")
-  "Differences: {totals.join(", ")}\n{lines}"
+  lines
 }

@@ -1,0 +1,19 @@
+// Why comparing the places in two audits' decisions compares their outcomes.
+part of differences
+
+proof fn places_are_those_held(outcome: [Admission], applicant: Size, places: [Size]) {
+  require are_places_of(outcome, applicant, places)
+  claim every quota in places { outcome.has(Admission { applicant, quota }) }
+  claim every held in outcome {
+    if held.applicant == applicant { places.has(held.quota) }
+  }
+}
+
+proof fn losing_every_place_is_worse(market: Market, before: Audit, after: Audit, held: Admission) {
+  require before.is_exact(market), after.is_exact(market)
+  require before.outcome.has(held), places_held(after.outcome, held.applicant) == 0
+  claim before.decisions[held.applicant].places != after.decisions[held.applicant].places
+  claim every kind: Change {
+    if kind.is_true_of(market, held.applicant, before.outcome, after.outcome) { kind == :worse }
+  }
+}
