@@ -4,6 +4,7 @@ import ./audit { Audit }
 import ./decisions { is_justified_complaint }
 import ./differences { Change, find_differences }
 import ./market { Market }
+import ./optimal { is_optimal }
 import ./season { Season }
 import ./totals { Measure }
 import ./wording
@@ -13,6 +14,7 @@ const new_title = "Deferred acceptance"
 
 pub fn text(season: Season, before: Audit, after: Audit) -> Text {
   proved require before.is_exact(season.market) and after.is_exact(season.market)
+  proved require is_optimal(season.market, after.outcome)
 
   [
     summary(season.market, before, after),

@@ -1,15 +1,34 @@
 // What `admissions explain` prints. A letter names nobody but the applicant that it's for.
-import ./decisions { Decision }
+import ./decisions { Decision, are_places_of, explains }
+import ./market { Market }
+import ./optimal { is_optimal }
+import ./rules { Admission }
 import ./season { Season }
 import ./wording
 
+// The decision is this applicant's own, in the outcome of deferred acceptance.
+spec fn is_final(market: Market, applicant: Int, decision: Decision) -> Bool {
+  any outcome: List<Admission> {
+    is_optimal(market, outcome)
+      and are_places_of(outcome, applicant, decision.places)
+      and explains(market, outcome, applicant, decision.rejections)
+  }
+}
+
 pub fn to_everyone(season: Season, decisions: [Decision]) -> Text {
+  proved require decisions.size == season.intake.applicants.size
+  proved require every applicant, decision in decisions {
+    is_final(season.market, applicant, decision)
+  }
+
   List
     .filled_by(decisions.size, applicant => to_one(season, applicant, decisions[applicant]))
     .join("\n")
 }
 
 pub fn to_one(season: Season, applicant: Size, decision: Decision) -> Text {
+  proved require is_final(season.market, applicant, decision)
+
   var letter =
     "{wording.person(season, applicant)}: {wording.places(season, applicant, decision.places)}\n"
   for rejections in decision.rejections.chunks_by(

@@ -36,11 +36,24 @@ Invent is cli.Cli
 
 data NoSuchApplicant { number: Int }
 
+// Places are given out for the intake as it was read, and `compare` judges the old module's own
+// outcome.
+claim before Season.of(given) {
+  last intake.parse returned parsed and identical(parsed, given)
+}
+
+claim before comparison.text(season, old_audit, _) { season.is_old_outcome(old_audit.outcome) }
+
 fn load(file: cli.FileOrDash) -> Season {
   Season.of(intake.parse(io.reader_or_stdin(file.path()).read_all()))
 }
 
 fn explain(season: Season, only: Int?) -> Text {
+  // Nobody who asks for one applicant's letter gets another's.
+  claim before letters.to_one(_, addressee, _) {
+    only is none or season.intake.applicants.get(addressee)?.number == only
+  }
+
   all = decisions.decide(season.market, deferred.admit(season.market))
   number = only else return letters.to_everyone(season, all)
   applicant = season.applicants.get(number) else fail NoSuchApplicant { number }

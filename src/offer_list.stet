@@ -1,9 +1,12 @@
 // What `admissions offers` prints: a CSV row for each applicant, with their place if they have one.
 import csv
+import ./optimal { is_optimal }
 import ./rules { Admission }
 import ./season { Season }
 
 pub fn text(season: Season, outcome: [Admission]) -> Text {
+  proved require is_optimal(season.market, outcome)
+
   places = Map.of(outcome, held => (held.applicant, held.quota))
   var writer = csv.Writer.for_people(',', line_ending: :lf)
   writer.write_row(["number", "name", "program", "place"])
