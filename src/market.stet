@@ -35,6 +35,14 @@ pub spec fn are_consistent(
     }
 }
 
+spec fn ranks_only_applicants(rankings: [Ranking], applications: [Application]) -> Bool {
+  every program, ranking in rankings {
+    every applicant in ranking.order {
+      applicant < applications.size and applications[applicant].choices.has(program)
+    }
+  }
+}
+
 // Each program's group has all of its quotas in order, and no others.
 spec fn is_grouping(groups: [List<Size>], quotas: [Quota]) -> Bool {
   (every at, quota in quotas {
@@ -58,6 +66,9 @@ pub fn Market.of(
   take applications: List<Application>,
   take rankings: List<Ranking>,
 ) -> Market? {
+  claim (result is not none)
+    == (are_consistent(old quotas, old applications, old rankings)
+      and ranks_only_applicants(old rankings, old applications))
   claim if result is some(market) {
     market.quotas == old quotas
       and market.applications == old applications

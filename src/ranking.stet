@@ -7,10 +7,13 @@ pub type Ranking { pub readonly order: List<Size>, ranks: Map<Size, Size> }
 
 // Returns none if someone is ranked twice.
 pub fn Ranking.of(take order: List<Size>) -> Ranking? {
+  claim (result is not none) == (old order).all_distinct(applicant => applicant)
   claim if result is some(ranking) { ranking.order == old order }
 
   var ranks = Map<Size, Size>()
   for rank, applicant in order {
+    invariant every each, earlier in ranks { earlier < rank and order[earlier] == each }
+
     if ranks.has(applicant) { return none }
     ranks[applicant] = rank
   }
