@@ -19,6 +19,7 @@ pub fn admit(market: Market) -> List<Admission> {
   claim keeps_the_rules(market, result)
   claim is_optimal(market, result)
   claim terminates
+  claim never panics
 
   // The worst harm, in words of its own: nobody is left with nothing if a program that they chose
   // has more general places than it has applicants ahead of them.
@@ -58,6 +59,7 @@ pub fn admit(market: Market) -> List<Admission> {
 
       proof earlier_options_are_barred(market, options, tried, offers, seeker)
       seeker = offers.consider(market, seeker, options[seeker][tried[seeker]]) else break
+      prove tried[seeker] <= options[seeker].size
       tried[seeker] += 1
     }
   }
@@ -93,6 +95,7 @@ fn Offers.consider(edit self, market: Market, applicant: Size, quota: Size) -> S
     and @held[applicant] is none
   proved require are_needed(market, @bars)
     and have_no_better(market, @bars, @held.with_item_at(applicant, quota))
+  claim never panics
   claim @is_sound(market) and are_needed(market, @bars)
   claim every each in 0..@bars.size { @bars[each] <= (old @bars)[each] }
   spec with_applicant = (old @held).with_item_at(applicant, quota)
@@ -109,6 +112,7 @@ fn Offers.consider(edit self, market: Market, applicant: Size, quota: Size) -> S
 
   @held[applicant] = quota
   if @filled[quota] < market.quotas[quota].places {
+    prove @filled[quota] <= @held.size
     @filled[quota] += 1
     return none
   }
@@ -122,6 +126,11 @@ fn Offers.consider(edit self, market: Market, applicant: Size, quota: Size) -> S
 }
 
 fn lowest_rank_held(market: Market, held: [Size?], quota: Size, bar: Size) -> Size {
+  proved require quota < market.quotas.size and held.size == market.applications.size
+  proved require bar <= market.rankings[market.quotas[quota].program].order.size
+  proved require any each, offer in held { offer == quota and market.rank(each, quota) < bar }
+  claim never panics
+
   order = market.rankings[market.quotas[quota].program].order
   order[..bar].find_last_where(each => held[each] == quota)
     else panic("the newest applicant is ahead of the bar")

@@ -19,6 +19,7 @@ pub type Market {
   program_quotas: List<List<Size>>,
 }
   claim are_consistent(@quotas, @applications, @rankings)
+  claim ranks_only_applicants(@rankings, @applications)
   claim @program_quotas.size == @rankings.size and is_grouping(@program_quotas, @quotas)
 
 // Every program that's named exists, and ranks everyone who chose it.
