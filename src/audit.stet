@@ -75,12 +75,6 @@ pub fn Audit.of(market: Market, outcome: [Admission]) -> Audit {
 proof fn exact_audit_has_the_right_verdict(market: Market, audit: Audit) {
   require audit.is_exact(market)
   claim audit.is_clean() == keeps_the_rules(market, audit.outcome)
-
-  prove if audit.placed_twice.size > 0 { places_held(audit.outcome, audit.placed_twice[0]) > 1 }
-  prove if audit.overfilled.size > 0 { is_overfilled(market, audit.outcome, audit.overfilled[0]) }
-  prove if audit.passed_over.size > 0 {
-    is_passed_over(market, audit.outcome, audit.passed_over[0])
-  }
 }
 
 fn find_placed_twice(market: Market, outcome: [Admission], decisions: [Decision]) -> List<Size> {
@@ -113,10 +107,6 @@ fn find_passed_over(market: Market, outcome: [Admission], decisions: [Decision])
     market.applications.size,
     applicant => is_passed_over(market, outcome, applicant),
   )
-
-  prove every applicant, decision in decisions {
-    decision.was_passed_over() == is_passed_over(market, outcome, applicant)
-  }
 
   positions_where(decisions.size, applicant => decisions[applicant].was_passed_over())
 }

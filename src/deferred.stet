@@ -48,7 +48,10 @@ pub fn admit(market: Market) -> List<Admission> {
     var seeker: Size = newcomer
     while tried[seeker] < options[seeker].size {
       invariant offers.is_sound(market) and offers.follows(market, options, tried)
+
+      // Nobody has been turned away from a place that some stable outcome gives them.
       invariant are_needed(market, offers.bars)
+
       invariant seeker <= newcomer and offers.held[seeker] is none
       invariant every each in 0..=newcomer {
         each == seeker or offers.held[each] is not none or tried[each] == options[each].size
@@ -59,7 +62,6 @@ pub fn admit(market: Market) -> List<Admission> {
 
       proof earlier_options_are_barred(market, options, tried, offers, seeker)
       seeker = offers.consider(market, seeker, options[seeker][tried[seeker]]) else break
-      prove tried[seeker] <= options[seeker].size
       tried[seeker] += 1
     }
   }
@@ -112,7 +114,6 @@ fn Offers.consider(edit self, market: Market, applicant: Size, quota: Size) -> S
 
   @held[applicant] = quota
   if @filled[quota] < market.quotas[quota].places {
-    prove @filled[quota] <= @held.size
     @filled[quota] += 1
     return none
   }

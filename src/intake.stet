@@ -102,7 +102,6 @@ fn check_programs(intake: Intake, categories: Set<Name>) -> Map<Text, Program> {
   var programs = Map<Text, Program>()
   for at, program in intake.programs {
     invariant are_by_name(intake.programs[..at], programs)
-    invariant intake.programs[..at].all_distinct(each => each.name)
     invariant every each in intake.programs[..at] {
       every category, _ in each.reserved { categories.has(category) }
     }

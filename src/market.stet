@@ -113,11 +113,7 @@ fn group_by_program(quotas: [Quota], programs: Size) -> List<List<Size>> {
   claim result.size == programs and is_grouping(result, quotas)
 
   var groups = List.filled(programs, List<Size>())
-  for at, quota in quotas {
-    invariant groups.size == programs and is_grouping(groups, quotas[..at])
-
-    groups[quota.program].push(at)
-  }
+  for at, quota in quotas { groups[quota.program].push(at) }
 
   groups
 }
@@ -193,10 +189,6 @@ pub fn Market.options(self, applicant: Size) -> List<Size> {
     }
 
     open = @program_quotas[program].filter(quota => @quotas[quota].is_open_to(application))
-    prove every quota in open {
-      @is_eligible(applicant, quota) and @preference(applicant, quota) == at
-    }
-
     options += open
   }
 

@@ -51,6 +51,8 @@ pub proof fn only_one_is_optimal(market: Market, one: List<Admission>, other: Li
   claim every held in one { other.has(held) }
 
   rules.applicants_are_distinct(one)
+
+  // Each outcome is at least as good as the other for everyone, and no two quotas tie.
   prove every held in one { has_at_least(market, other, held.applicant, held.quota) }
   prove every held in other { has_at_least(market, one, held.applicant, held.quota) }
 }

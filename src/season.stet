@@ -111,11 +111,7 @@ fn quotas(intake: Intake) -> List<Quota> {
   claim are_quotas_of(intake.programs, result)
 
   var all = List<Quota>()
-  for program, details in intake.programs {
-    invariant are_quotas_of(intake.programs[..program], all)
-
-    all += program_quotas(program, details)
-  }
+  for program, details in intake.programs { all += program_quotas(program, details) }
 
   all
 }

@@ -66,9 +66,6 @@ fn count_first_choices(market: Market, audit: Audit) -> Int {
 
   var count = 0
   for applicant, decision in audit.decisions {
-    invariant count
-      == range_list(0, applicant).count(each => has_first_choice(market, audit.outcome, each))
-
     proof first_choice_is_in_the_decision(market, audit.outcome, applicant, decision.places)
     first = market.applications[applicant].choices.first() else continue
     if decision.places.any(quota => market.quotas[quota].program == first) { count += 1 }

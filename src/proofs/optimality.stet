@@ -77,7 +77,6 @@ proof fn tighter_bar_is_needed(
   prove every other: List<Admission> {
     if is_stable(market, other) { clears(market, bars.with_item_at(quota, bar), other) }
   } by {
-    prove clears(market, bars, other)
     stable_outcome_clears_it(market, bars, held, quota, bar, other)
   }
 }
@@ -109,8 +108,10 @@ proof fn stable_outcome_clears_it(
         any each in outcome { each.applicant == applicant and each.quota == quota }
       }
     } by {
-      prove is_best_left(market, bars, applicant, quota)
+      // The outcome admits someone who isn't ahead of this holder, and can give them nothing
+      // better.
       prove not is_shut_out(market, outcome, applicant, quota)
+      prove is_best_left(market, bars, applicant, quota)
       prove has_at_least(market, outcome, applicant, quota)
     }
 
@@ -129,7 +130,6 @@ proof fn holders_take_a_place_each(held: [Size?], quota: Size, outcome: [Admissi
 
   holders = range_list(0, held.size).filter(applicant => held.get(applicant) == some(some(quota)))
   admitted = outcome.filter(each => each.quota == quota).map(each => Int(each.applicant))
-  prove holders.size == held.count(offer => offer == quota)
   pigeonhole(holders, applicant => applicant, admitted)
 }
 

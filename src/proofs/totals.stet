@@ -9,10 +9,6 @@ proof fn decisions_count_the_placed(market: Market, audit: Audit) {
     == applicants.count(each => places_held(audit.outcome, each) == 0)
   claim audit.decisions.count(decision => not decision.places.is_empty())
     == applicants.count(each => places_held(audit.outcome, each) > 0)
-
-  prove every applicant, decision in audit.decisions {
-    decision.places.size == places_held(audit.outcome, applicant)
-  }
 }
 
 proof fn lists_count_the_breaches(market: Market, audit: Audit) {
