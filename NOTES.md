@@ -17,7 +17,11 @@
    for is empty, or is held by someone ranked lower.
 5. Every rejection is explained by a true cutoff, which the applicant really missed.
 6. The check of an outcome reports every breach of rules 1 to 4, and nothing else.
-7. The rankings are the old module's, unchanged.
+7. The rankings are the old module's, unchanged, and so is the old outcome that's checked. The places,
+   categories and choices are the intake's.
+8. Of the outcomes that keep rules 1 to 4 and the order of kinds of place above, each applicant gets
+   their best place.
+9. `compare`'s totals and differences are true of the two outcomes.
 
 ## Other rules
 - Applicants prefer programs, not kinds of place. Missing a program's general place and getting its

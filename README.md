@@ -41,24 +41,49 @@ A program ranks its applicants by their points, the weighted sum of their scores
 lower application number.
 
 ## What's proved
-For any places, choices and rankings (src/rules.stet has the definitions):
-- Deferred acceptance ends. Nobody gets two places, a place in a program that they didn't choose or
-  a reserved place that they aren't eligible for, and no capacity is exceeded.
+**The outcome,** for any places, choices and rankings (defined in src/rules.stet and src/optimal.stet):
+- Deferred acceptance ends, without a panic. Nobody gets two places, a place in a program that they
+  didn't choose or a reserved place that they aren't eligible for, and no capacity is exceeded.
 - No applicant prefers a program where a place that they're eligible for is empty, or is held by
   someone ranked lower.
 - Nobody is left with nothing if a program that they chose has more general places than it has
   applicants ahead of them.
-- For each program that an applicant would rather have, a true reason is found for each kind of place
-  that they're eligible for. A cutoff is the rank of the lowest-ranked holder of such a place.
-- The check of an outcome, old or new, passes exactly when the rules are kept, and finds everyone who
-  has several places, has one that they aren't eligible for or was passed over, and every capacity
-  that's exceeded.
+- Within a program, each applicant has the first kind of place that would have them: general, and
+  then reserved in the program's order. Of all the outcomes that keep that order and the rules, every
+  applicant gets their best place, and only one outcome does that. One that ignores the order can
+  place more people (see NOTES.md).
+
+**What it's worked out from** (src/faithful.stet), once the JSON has been decoded:
+- An intake is accepted exactly when no program, application number or choice is repeated, every
+  program and category that's named exists, no category is called "general", and no score is missing.
+- The places, categories and choices are that intake's. The rankings are those that Python returned
+  for it, rank by rank, and so is the old outcome that `compare` checks, enrollment by enrollment.
+
+**The reports,** up to where they're put into words:
+- `offers`, `explain` and `compare` all work from the outcome above, and `--applicant` picks the
+  decision of the applicant who has that number.
+- For each program that an applicant would rather have, one true reason is found for each kind of
+  place that they're eligible for. A cutoff is the rank of the lowest-ranked holder of such a place.
+- The check of an outcome, old or new, passes exactly when nobody has several places, has one that
+  they aren't eligible for or was passed over, and no capacity is exceeded. It lists each such breach
+  once, and nothing else. It doesn't judge the order of kinds of place.
+- Each count for `compare`'s table is true of its outcome. The differences have just those whose
+  places differ, once each, and say truly who is better or worse off. Anyone who had a place and has
+  none now is there, as worse off.
 
 **Checked on every run:** that the input is consistent, that Python ranks exactly those who applied
 to each program, once each, and that its enrollments name applicants and places that exist.
 
-**Only tested:** the Python module, including the order of its rankings; reading the file and
-matching up its names; all that's printed, including points and who is better or worse off; inventing
-applicants; and that nothing panics. So is that the outcome matches the textbook algorithm's, doesn't
-depend on the order of applicants in the file, and can't be improved by misstating one's choices.
-test/end_to_end.py rechecks the built program's offers and cutoffs for 50,000 applicants.
+**Only tested:**
+- The Python module and src/old_module.py, which calls it, including the points and the order that
+  they give. So is that a good answer from Python is never refused.
+- Decoding the file, and inventing applicants.
+- Putting results into words: names, points, the CSV's rows, the table's columns, which complaints
+  are printed, and the totals on the "Differences" line.
+- That nothing panics outside deferred acceptance.
+- That the outcome doesn't depend on the order of applicants or programs in the file, and can't be
+  improved by misstating one's choices.
+
+test/end_to_end.py works out every line of `offers`, `explain` and `compare` for itself, and compares
+them with the built program's. It does that for 50,000 invented applicants, and for 5,000 with many
+ties, shuffled application numbers and programs that have no places of some kinds.
