@@ -118,7 +118,7 @@ def check_offers(intake, printed):
     outcome = {}
     for applicant, row in zip(intake.applicants, rows):
         assert row["name"] == applicant["name"], f"someone else's name: {row}"
-        if row["program"]:
+        if row["program"] or row["place"]:
             assert row["program"] in applicant["choices"], f"not chosen: {row}"
             assert row["place"] in intake.kinds(applicant, row["program"]), f"not eligible: {row}"
             outcome[applicant["number"]] = row["program"], row["place"]
