@@ -1,5 +1,7 @@
 // These tests run the real main, and the real Python module, on a simulated machine.
+import sim
 import server/scenarios { CommandResult, run_command }
+import ./intake { Intake }
 import ./old_module { Enrollment, OldModule }
 import ./samples { small, small_season }
 
@@ -163,6 +165,40 @@ test "if the old module fails, nothing is printed" with scenarios {
     expect run_command("compare small.json")
       == CommandResult { exit_code: 1, stderr: "admissions: the old module gave no answer\n" }
   })
+}
+
+type Call = rank | fill_vacancies
+
+// Answers for an empty intake, but panics in one call, as the real module does if Python dies.
+type DyingModule { dies_in: Call }
+
+DyingModule is OldModule {
+  fn rank(self, _intake: Intake) -> OldModule.rank {
+    if @dies_in == :rank { panic("Python died") }
+    :ok([])
+  }
+
+  fn fill_vacancies(self, _intake: Intake) -> OldModule.fill_vacancies {
+    if @dies_in == :fill_vacancies { panic("Python died") }
+    :ok([])
+  }
+}
+
+test "whichever call Python dies in, the old module is blamed" with scenarios {
+  command = each("offers", "explain", "compare")
+  dies_in = each(Call.all)
+  sim.allow_panics(1)
+  with OldModule = DyingModule { dies_in } {
+    with_tool(() => {
+      result = run_command("{command} -", input: `{"programs": [], "applicants": []}`)
+      if dies_in == :rank or command == "compare" {
+        expect result
+          == CommandResult { exit_code: 1, stderr: "admissions: the old module crashed\n" }
+      } else {
+        expect result.exit_code == 0
+      }
+    })
+  }
 }
 
 test "the largest numbers are exact, and an applicant may choose nothing" with scenarios {
