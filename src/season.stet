@@ -1,5 +1,6 @@
 // An intake together with the old module's rankings. This is where names and application numbers
 // become the market's positions, and where Python's answers are checked on their way in.
+import tasks
 import ./faithful {
   are_applications_of, are_places_in, are_positions_in, are_quotas_of, are_rankings_of, has_number,
 }
@@ -22,6 +23,14 @@ pub type Season {
 
 pub data OldModuleError { message: Text }
 
+// A call of the old module panics if Python's process dies, as it may when memory runs out.
+fn contain_crash<R: Copy + Owned>(call: concurrent fn() -> R) -> R {
+  tasks.isolated(call) catch tasks.StopReport(stop) {
+    message = if stop.reason == :panic { "crashed" } else { "couldn't be called: {stop}" }
+    fail OldModuleError { message }
+  }
+}
+
 pub fn Season.of(take intake: Intake) -> Season {
   proved require intake.is_consistent()
   claim if succeeds { identical(result.intake, old intake) }
@@ -31,7 +40,7 @@ pub fn Season.of(take intake: Intake) -> Season {
     }
   }
 
-  ranked = match OldModule.rank(intake) {
+  ranked = match contain_crash(() => OldModule.rank(intake)) {
     :ok(answer) => answer
     :failed(error) => fail OldModuleError { message: "failed: {error.message}" }
     :timed_out | :canceled | :malformed => fail OldModuleError { message: "gave no answer" }
@@ -72,7 +81,7 @@ spec fn Season.is_named(self, quota: Size, program: Text, category: Text?) -> Bo
 pub fn Season.old_outcome(self) -> List<Admission> {
   claim if succeeds { is_outcome(@market, result) and @is_old_outcome(result) }
 
-  enrollments = match OldModule.fill_vacancies(@intake) {
+  enrollments = match contain_crash(() => OldModule.fill_vacancies(@intake)) {
     :ok(answer) => answer
     :failed(error) => fail OldModuleError { message: "failed: {error.message}" }
     :timed_out | :canceled | :malformed => fail OldModuleError { message: "gave no answer" }
