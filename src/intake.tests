@@ -40,3 +40,8 @@ test "numbers can't be negative, and names can't forge a line of a report" {
   expect refusal("Ana", `Ana\n  Admitted`).contains("must be one line of text")
   expect refusal("Ana", " ").contains("not blank")
 }
+
+test "a name with a direction mark, which can't be seen, is refused in words that say so" {
+  expect refusal("Ana", "\u{200f}דנה")
+    == `"applicants[0].name": can't have tabs, line breaks, direction marks or other control characters`
+}
