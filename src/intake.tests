@@ -45,3 +45,15 @@ test "a name with a direction mark, which can't be seen, is refused in words tha
   expect refusal("Ana", "\u{200f}דנה")
     == `"applicants[0].name": can't have tabs, line breaks, direction marks or other control characters`
 }
+
+test "any name is either accepted, or refused in words that single out its fault" (name: Text) {
+  verdict = refusal(`"Ana"`, json.encode(name))
+  has_controls = name.chars.any(char => char.is_unsafe_to_print())
+  if verdict.contains("blank") {
+    expect name.is_blank()
+  } else if verdict.contains("control characters") {
+    expect has_controls
+  } else {
+    expect verdict == "accepted" and not name.is_blank() and not has_controls
+  }
+}
