@@ -1,12 +1,13 @@
 // The input file: one year's programs and applicants.
 import json { Json }
 
-pub type Name = Text where is_name(it), "must be one line of text, and not blank"
+pub type Name = Text
+  where not it.is_blank(), "can't be blank",
+    is_printable(it), "can't have tabs, line breaks, direction marks or other control characters"
+
 pub type Whole = Int where it >= 0
 
-fn is_name(text: Str) -> Bool {
-  not text.is_blank() and not text.chars.any(char => char.is_unsafe_to_print())
-}
+fn is_printable(text: Str) -> Bool { not text.chars.any(char => char.is_unsafe_to_print()) }
 
 // What reports call the places that are open to everyone, so no category may have this name.
 pub const general: Name = "general"

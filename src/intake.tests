@@ -37,8 +37,8 @@ test "an applicant needs each score that their choices weigh" {
 
 test "numbers can't be negative, and names can't forge a line of a report" {
   expect refusal(`"general": 1`, `"general": -1`).contains("programs[0].general")
-  expect refusal("Ana", `Ana\n  Admitted`).contains("must be one line of text")
-  expect refusal("Ana", " ").contains("not blank")
+  expect refusal("Ana", `Ana\n  Admitted`).contains("line breaks")
+  expect refusal("Ana", " ").contains("can't be blank")
 }
 
 test "a name with a direction mark, which can't be seen, is refused in words that say so" {
