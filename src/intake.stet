@@ -66,6 +66,13 @@ spec fn Applicant.has_scores_for(self, program: Program) -> Bool {
 pub fn parse(source: [u8]) -> Intake {
   claim if succeeds { result.is_consistent() }
 
+  // Nothing that was decoded is dropped or changed, and a consistent intake is never refused.
+  claim json.decode_strict<Intake>(source) called
+  claim if succeeds { json.decode_strict<Intake>(source) returned _ }
+  claim every json.decode_strict<Intake> returned decoded {
+    if decoded.is_consistent() { succeeds and identical(result, decoded) } else { fails }
+  }
+
   intake = json.decode_strict<Intake>(source) catch e { fail Invalid { message: "{e}" } }
   check(intake)
   intake
