@@ -16,6 +16,11 @@ pub fn text(season: Season, before: Audit, after: Audit) -> Text {
   proved require before.is_exact(season.market) and after.is_exact(season.market)
   proved require is_optimal(season.market, after.outcome)
 
+  // "Better off" means better off now than under the old rounds, and not the other way around.
+  claim before find_differences(_, old_audit, new_audit) {
+    old_audit.outcome == before.outcome and new_audit.outcome == after.outcome
+  }
+
   [
     summary(season.market, before, after),
     breaches(season, old_title, before),
