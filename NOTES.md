@@ -7,6 +7,17 @@
   place first, then the reserved ones in the order that the program lists them. So reserved places
   come on top of those that their group wins in open competition. Someone in two categories isn't
   moved from one to the other to make room for a lower-ranked applicant.
+- **Should the order of the keys in `reserved` decide who gets in?** It's the order meant above, and
+  tools such as `jq -S` change it without a word. In the default invented intake, sorting the keys
+  changes the program of 12 in 1,000 applicants, of whom 4 lose their place. Following the order of
+  the `categories` list would be safe from that, but every program would have to share it.
+- **Will the CSV be opened in Excel?** It's plain UTF-8, which suits other programs. Excel needs a
+  byte-order mark to show a name like Zoë, and rounds an application number of 12 digits or more.
+  Guarding against those would add marks that other readers have to strip.
+- **Should a program that weighs no subject be refused?** It's accepted, as is one whose weights are
+  all 0. Everyone then ties, so its places go by application number, with no warning.
+- **May the old module be rewritten for speed?** It's left as it is, since it's what `compare` judges.
+  So `compare` takes minutes if many applicants rank a hundred programs each.
 
 ## Rules that must always hold
 1. Nobody gets two places.
@@ -33,6 +44,7 @@
 - An explanation covers only the choices above the applicant's place, and names no other applicant.
 - A whole file is refused for an unknown field, program or category, a repeated program, application
   number or choice, a missing score that a chosen program weighs, a category called "general", or a
-  name that's blank or has control characters. Names have to match exactly.
+  name that's blank or has control characters or direction marks. Names have to match exactly, so
+  "General" is an ordinary category.
 - An applicant may choose nothing, and a program may have no places.
 - In the CSV, a name that a spreadsheet would run as a formula gets a `'` in front.

@@ -25,15 +25,19 @@ choices left. One applicant's explanation looks like this:
       Not admitted to Nursing (choice 1), at rank 3 with 145 points:
         the general cutoff was rank 2 with 165 points
 
-It exits with 0 even if `compare` finds breaches, with 1 if the old module fails, with 2 for wrong
-input or options, and with 3 if output was lost. A command takes 3 to 6 seconds for 100,000
-applicants, and about a minute and a few gigabytes for a million.
+It exits with 0 even if `compare` finds breaches, with 1 if the old module fails or crashes, with 2
+for wrong input or options, and with 3 if output was lost.
+
+With up to six choices each, a command takes 3 to 6 seconds for 100,000 applicants, and about a
+minute and a few gigabytes for a million. Longer lists cost more, above all in `compare`, which has
+to run the old rounds. If 20,000 applicants each rank 100 programs, `offers` takes about 15 seconds
+and `compare` about 100.
 
 ## The input
 It's JSON, as in [examples/small.json](examples/small.json). Numbers are whole, and not negative.
 - `categories` lists the groups that places can be reserved for.
 - A program has a `name`, `weights` by subject, its number of `general` places, and any `reserved`
-  places by category.
+  places by category. The order of those categories can change who gets in, so don't sort the keys.
 - An applicant has an application `number`, a `name`, `scores` by subject, any `categories`, and
   `choices` from the most wanted program to the least.
 
@@ -80,7 +84,7 @@ to each program, once each, and that its enrollments name applicants and places 
 - Decoding the file, and inventing applicants.
 - Putting results into words: names, points, the CSV's rows, the table's columns, which complaints
   are printed, and the totals on the "Differences" line.
-- That nothing panics outside deferred acceptance.
+- That nothing panics outside deferred acceptance, and that a crash in Python is reported as one.
 - That the outcome doesn't depend on the order of applicants or programs in the file, and can't be
   improved by misstating one's choices.
 
