@@ -1,23 +1,12 @@
 # Notes
 
 ## Open questions
-- **Should a reserved place that no eligible applicant wants go to someone else?** SPEC.md says that
-  reserved places go only to eligible applicants, so it stays empty, even while others are turned away.
-- **Which place does an applicant take when several in one program would have them?** A general
-  place first, then the reserved ones in the order that the program lists them. So reserved places
-  come on top of those that their group wins in open competition. Someone in two categories isn't
-  moved from one to the other to make room for a lower-ranked applicant.
-- **Should the order of the keys in `reserved` decide who gets in?** It's the order meant above, and
+- **Should the order of the keys in `reserved` decide who gets in?** It's the order in rule 8, and
   tools such as `jq -S` change it without a word. In the default invented intake, sorting the keys
   changes the program of 12 in 1,000 applicants, of whom 4 lose their place. Following the order of
   the `categories` list would be safe from that, but every program would have to share it.
-- **Will the CSV be opened in Excel?** It's plain UTF-8, which suits other programs. Excel needs a
-  byte-order mark to show a name like Zoë, and rounds an application number of 12 digits or more.
-  Guarding against those would add marks that other readers have to strip.
 - **Should a program that weighs no subject be refused?** It's accepted, as is one whose weights are
   all 0. Everyone then ties, so its places go by application number, with no warning.
-- **May the old module be rewritten for speed?** It's left as it is, since it's what `compare` judges.
-  So `compare` takes minutes if many applicants rank a hundred programs each.
 
 ## Rules that must always hold
 1. Nobody gets two places.
@@ -30,11 +19,16 @@
 6. The check of an outcome reports every breach of rules 1 to 4, and nothing else.
 7. The rankings are the old module's, unchanged, and so is the old outcome that's checked. The places,
    categories and choices are the intake's.
-8. Of the outcomes that keep rules 1 to 4 and the order of kinds of place above, each applicant gets
-   their best place.
+8. Within a program, an applicant takes a general place if it would have them, and otherwise the
+   first reserved place that would, in the order that the program lists them. Of the outcomes that
+   keep rules 1 to 4 and that order, each applicant gets their best place.
 9. `compare`'s totals and differences are true of the two outcomes.
 
 ## Other rules
+- A reserved place that no eligible applicant wants stays empty, even while others are turned away.
+- General places come first, so reserved places come on top of those that their group wins in open
+  competition. Nobody is moved from one category's place to another's to make room for someone
+  ranked lower.
 - Applicants prefer programs, not kinds of place. Missing a program's general place and getting its
   reserved one is no rejection, and `compare` counts a change of kind as neither better nor worse.
 - `compare` goes by each applicant's best old place, even one that broke a rule. A program that they
@@ -48,3 +42,5 @@
   "General" is an ordinary category.
 - An applicant may choose nothing, and a program may have no places.
 - In the CSV, a name that a spreadsheet would run as a formula gets a `'` in front.
+- The CSV is plain UTF-8, with no byte-order mark.
+- The old module isn't rewritten for speed, even though `compare` can take minutes on long lists.

@@ -25,8 +25,11 @@ choices left. One applicant's explanation looks like this:
       Not admitted to Nursing (choice 1), at rank 3 with 145 points:
         the general cutoff was rank 2 with 165 points
 
-It exits with 0 even if `compare` finds breaches, with 1 if the old module fails or crashes, with 2
-for wrong input or options, and with 3 if output was lost.
+The CSV is plain UTF-8, with no byte-order mark. To use it in a spreadsheet, import it as UTF-8, with
+the application numbers as text. If you just open it, accents may be garbled and long numbers rounded.
+
+The command exits with 0 even if `compare` finds breaches, with 1 if the old module fails or crashes,
+with 2 for wrong input or options, and with 3 if output was lost.
 
 With up to six choices each, a command takes 3 to 6 seconds for 100,000 applicants, and about a
 minute and a few gigabytes for a million. Longer lists cost more, above all in `compare`, which has
