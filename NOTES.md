@@ -40,6 +40,7 @@
   number or choice, a missing score that a chosen program weighs, a category called "general", or a
   name that's blank or has control characters or direction marks. Names have to match exactly, so
   "General" is an ordinary category.
+- A file whose `categories` list names one twice is refused. An applicant may repeat one of their own.
 - An applicant may choose nothing, and a program may have no places.
 - In the CSV, a name that a spreadsheet would run as a formula gets a `'` in front.
 - The CSV is plain UTF-8, with no byte-order mark.

@@ -61,8 +61,9 @@ lower application number.
   place more people (see NOTES.md).
 
 **What it's worked out from** (src/faithful.stet), once the JSON has been decoded:
-- An intake is accepted exactly when no program, application number or choice is repeated, every
-  program and category that's named exists, no category is called "general", and no score is missing.
+- An intake is accepted exactly when no program, application number or choice is repeated, the
+  `categories` list names none twice, every program and category that's named exists, no category is
+  called "general", and no score is missing.
 - The places, categories and choices are that intake's. The rankings are those that Python returned
   for it, rank by rank, and so is the old outcome that `compare` checks, enrollment by enrollment.
 

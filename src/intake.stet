@@ -43,6 +43,7 @@ pub data Invalid { message: Text }
 // Each name and application number stands for one thing, and all that's named exists.
 pub spec fn Intake.is_consistent(self) -> Bool {
   not @categories.has(general)
+    and @categories.all_distinct(category => category)
     and @programs.all_distinct(program => program.name)
     and @applicants.all_distinct(applicant => applicant.number)
     and (every program in @programs {
@@ -81,12 +82,27 @@ pub fn parse(source: [u8]) -> Intake {
 fn check(intake: Intake) {
   claim succeeds == intake.is_consistent()
 
-  categories = Set.of(intake.categories)
-  if categories.has(general) {
+  categories = check_categories(intake.categories)
+  check_applicants(intake, categories, check_programs(intake, categories))
+}
+
+fn check_categories(names: [Name]) -> Set<Name> {
+  claim succeeds == (not names.has(general) and names.all_distinct(name => name))
+  claim if succeeds {
+    every name: Name { result.has(name) == names.has(name) }
+  }
+
+  if names.has(general) {
     fail Invalid { message: "a category can't be called {general}" }
   }
 
-  check_applicants(intake, categories, check_programs(intake, categories))
+  var categories = Set<Name>()
+  for name in names {
+    if categories.has(name) { fail Invalid { message: "category {name} appears twice" } }
+    categories.add(name)
+  }
+
+  categories
 }
 
 spec fn are_by_name(programs: [Program], by_name: Map<Text, Program>) -> Bool {

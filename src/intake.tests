@@ -20,6 +20,10 @@ test "nothing may appear twice" {
   expect refusal(`"rural": 1`, `"rural": 1, "rural": 2`).contains("line 5\": appears twice")
 }
 
+test "an applicant may repeat a category, since the order of their own means nothing" {
+  expect refusal(`["rural"], "choices"`, `["rural", "rural"], "choices"`) == "accepted"
+}
+
 test "every name has to be known" {
   expect refusal(`["Nursing"]`, `["Law"]`) == "applicant 4 chooses an unknown program: Law"
   expect refusal(`["rural"], "choices"`, `["Rural"], "choices"`)

@@ -40,6 +40,20 @@ test "input that's missing or wrong is refused" with scenarios {
   })
 }
 
+test "the list of categories can't name one twice" with scenarios {
+  command = each("offers", "explain", "compare")
+  input = concat([
+    `{"categories": ["rural", "veteran", "rural"], "programs": [`,
+    `{"name": "Law", "weights": {"essay": 1}, "general": 1, "reserved": {"rural": 1}}],`,
+    `"applicants": [`,
+    `{"number": 1, "name": "Ana", "scores": {"essay": 10, "math": 99}, "choices": ["Law"]},`,
+    `{"number": 2, "name": "Ben", "scores": {"essay": 99, "math": 10}, "choices": ["Law"]}]}`,
+  ])
+  with_tool(() => {
+    expect run_command("{command} -", input: input) == refused("category rural appears twice")
+  })
+}
+
 test "explain gives each applicant the cutoffs that they missed" with scenarios {
   expected = """
     Ana (no. 1): Medicine (choice 1), general place
