@@ -237,3 +237,136 @@ test "the largest numbers are exact, and an applicant may choose nothing" with s
     expect run_command("explain -", input: input) == printed(expected)
   })
 }
+
+// The next three write JSON, and take their lists and objects as JSON too.
+fn essay_program(name: Str, general: Int, reserved: Str) -> Text {
+  """
+    \{"name": "{name}", "weights": \{"essay": 1}, "general": {general}, "reserved": {reserved}}
+    """
+}
+
+fn essayist(number: Int, name: Str, essay: Int, categories: Str, choices: Str) -> Text {
+  """
+    \{"number": {number}, "name": "{name}", "scores": \{"essay": {essay}},
+    "categories": {categories}, "choices": {choices}}
+    """
+}
+
+fn intake_file(categories: Str, programs: [Text], applicants: [Text]) -> Text {
+  """
+    \{"categories": {categories},
+    "programs": [{programs.join(",")}],
+    "applicants": [{applicants.join(",")}]}
+    """
+}
+
+// Dev wins the general place, and whichever reserved place Ana takes shuts out Ben or Cleo.
+fn law_applicants(anas_categories: Str) -> List<Text> {
+  [
+    essayist(1, "Ana", 90, anas_categories, `["Law"]`),
+    essayist(2, "Ben", 80, `["rural"]`, `["Law"]`),
+    essayist(3, "Cleo", 70, `["veteran"]`, `["Law"]`),
+    essayist(4, "Dev", 95, `["rural"]`, `["Law"]`),
+  ]
+}
+
+test "the list of categories decides which reserved place someone takes" with scenarios {
+  reserved = each(`{"veteran": 1, "rural": 1}`, `{"rural": 1, "veteran": 1}`)
+  programs = [essay_program("Law", 1, reserved)]
+  applicants = law_applicants(each(`["veteran", "rural"]`, `["rural", "veteran"]`))
+  rural_first = """
+    number,name,program,place
+    1,Ana,Law,rural
+    2,Ben,,
+    3,Cleo,Law,veteran
+    4,Dev,Law,general
+    """
+  veteran_first = """
+    number,name,program,place
+    1,Ana,Law,veteran
+    2,Ben,Law,rural
+    3,Cleo,,
+    4,Dev,Law,general
+    """
+  with_tool(() => {
+    expect run_command("offers -", input: intake_file(`["rural", "veteran"]`, programs, applicants))
+      == printed(rural_first)
+    expect run_command("offers -", input: intake_file(`["veteran", "rural"]`, programs, applicants))
+      == printed(veteran_first)
+  })
+}
+
+test "explain gives the cutoffs in the order of the list of categories" with scenarios {
+  programs = [
+    essay_program("Law", 1, `{"disability": 0, "rural": 1, "veteran": 1}`),
+    essay_program("History", 0, `{"rural": 1, "veteran": 1}`),
+  ]
+  eli = essayist(5, "Eli", 60, `["disability", "rural", "veteran"]`, `["Law", "History"]`)
+  applicants = law_applicants(`["rural", "veteran"]`) + [eli]
+  input = intake_file(`["veteran", "disability", "rural"]`, programs, applicants)
+  expected = """
+    Ana (no. 1): Law (choice 1), veteran place
+
+    Ben (no. 2): Law (choice 1), rural place
+
+    Cleo (no. 3): no place
+      Not admitted to Law (choice 1), at rank 4 with 70 points:
+        the general cutoff was rank 1 with 95 points
+        the veteran cutoff was rank 2 with 90 points
+
+    Dev (no. 4): Law (choice 1), general place
+
+    Eli (no. 5): History (choice 2), veteran place
+      Not admitted to Law (choice 1), at rank 5 with 60 points:
+        the general cutoff was rank 1 with 95 points
+        the veteran cutoff was rank 2 with 90 points
+        there are no disability places
+        the rural cutoff was rank 3 with 80 points
+    """
+  with_tool(() => {
+    expect run_command("explain -", input: input) == printed(expected)
+  })
+}
+
+test "in compare, both outcomes follow the list of categories" with scenarios {
+  programs = [
+    essay_program("Medicine", 2, `{}`),
+    essay_program("Law", 0, `{"veteran": 1, "rural": 1}`),
+    essay_program("History", 0, `{"veteran": 1, "rural": 1}`),
+  ]
+  applicants = [
+    essayist(1, "Ana", 95, `["rural"]`, `["Medicine", "Law"]`),
+    essayist(2, "Ben", 90, `["veteran"]`, `["Medicine", "Law"]`),
+    essayist(3, "Cleo", 80, `["veteran", "rural"]`, `["Law", "History"]`),
+    essayist(4, "Dev", 70, `["rural"]`, `["Law"]`),
+    essayist(5, "Eli", 60, `["veteran"]`, `["Law"]`),
+  ]
+  input = intake_file(`["rural", "veteran"]`, programs, applicants)
+  expected = """
+                                        Old rounds  Deferred acceptance
+    Applicants with a place                      5                    4
+    Applicants with their first choice           4                    4
+    Applicants with no place                     0                    1
+    Applicants with several places               0                    0
+    Places given to the ineligible               0                    0
+    Capacities exceeded                          0                    0
+    Applicants wrongly passed over               1                    0
+
+    Old rounds: the rules are broken
+      Cleo (no. 3) was passed over for Law (choice 1), at rank 3 with 80 points:
+        the last rural place went to rank 4 with 70 points
+      Cleo (no. 3) was passed over for Law (choice 1), at rank 3 with 80 points:
+        the last veteran place went to rank 5 with 60 points
+
+    Deferred acceptance: every rule is kept
+
+    Differences: 1 better off, 1 worse off, 0 moved within a program
+      Cleo (no. 3) is better off:
+        History (choice 2), rural place -> Law (choice 1), rural place
+      Dev (no. 4) is worse off:
+        Law (choice 1), rural place -> no place
+    """
+  with_tool(() => {
+    expect run_command("compare -", input: input) == printed(expected)
+  })
+}
