@@ -1,7 +1,7 @@
 // What it means for the market's positions to say the same as the intake and the old module's
 // answers, which use names and application numbers. These are definitions for claims, and none
 // runs.
-import ./intake { Applicant, Intake, Program }
+import ./intake { Applicant, Intake, Name, Program }
 import ./market { Application, Quota }
 import ./old_module { Ranked }
 import ./ranking { Ranking }
@@ -16,21 +16,32 @@ pub spec fn has_number(intake: Intake, applicant: Size, number: Int) -> Bool {
   applicant < intake.applicants.size and intake.applicants[applicant].number == number
 }
 
-pub spec fn are_quotas_of(programs: [Program], quotas: [Quota]) -> Bool {
-  (every quota in quotas { quota.program < programs.size }) and every at, program in programs {
-    are_places_in(program, quotas.filter(quota => quota.program == at))
-  }
+pub spec fn are_quotas_of(intake: Intake, quotas: [Quota]) -> Bool {
+  (every quota in quotas { quota.program < intake.programs.size })
+    and every at, program in intake.programs {
+      are_places_in(program, intake.categories, quotas.filter(quota => quota.program == at))
+    }
 }
 
-// The general places come first, and then the reserved ones in the order that the program lists
-// them.
-pub spec fn are_places_in(program: Program, quotas: [Quota]) -> Bool {
+// The general places come first, and then each kind of reserved place, in the order of the list of
+// categories. The order of the keys in `reserved` plays no part.
+pub spec fn are_places_in(program: Program, categories: [Name], quotas: [Quota]) -> Bool {
   quotas.size == 1 + program.reserved.size
     and quotas[0].category is none
     and quotas[0].places == program.general
-    and every at, reserved in program.reserved.entry_list() {
-      quotas[at + 1].category == reserved.key and quotas[at + 1].places == reserved.value
+    and (every quota in quotas[1..] {
+      quota.category is some(category) and program.reserved.get(category) == quota.places
+    })
+    and every later in 1..quotas.size {
+      every earlier in 1..later { is_listed_before(categories, quotas[earlier], quotas[later]) }
     }
+}
+
+spec fn is_listed_before(categories: [Name], one: Quota, other: Quota) -> Bool {
+  any later in 0..categories.size {
+    other.category == categories[later]
+      and any earlier in 0..later { one.category == categories[earlier] }
+  }
 }
 
 // Each applicant has the categories that they gave, and their choices in the order that they gave.

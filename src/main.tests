@@ -1,4 +1,6 @@
 // These tests run the real main, and the real Python module, on a simulated machine.
+import json { Tree }
+import random { Rng }
 import sim
 import server/scenarios { CommandResult, run_command }
 import ./intake { Intake }
@@ -368,5 +370,41 @@ test "in compare, both outcomes follow the list of categories" with scenarios {
     """
   with_tool(() => {
     expect run_command("compare -", input: input) == printed(expected)
+  })
+}
+
+// The same JSON, with the keys of every object in a random order.
+fn with_keys_shuffled(tree: Tree, edit rng: Rng) -> Text {
+  match tree {
+    :list(items) => "[{items.map(item => with_keys_shuffled(item, edit rng)).join(",")}]"
+    :object(fields) => {
+      var members = List<Text>()
+      for at, name in fields.names {
+        members.push("{json.encode(name)}:{with_keys_shuffled(fields.values[at], edit rng)}")
+      }
+
+      rng.shuffle(edit members)
+      "\{{members.join(",")}}"
+    }
+    else => tree.json()
+  }
+}
+
+test "no command cares about the order of any keys, or of an applicant's categories" (seed: Int)
+    with scenarios {
+  var made = invent(150, 3, seed), rng = random.new(seed)
+  rng.shuffle(edit made.categories)
+  tidy = made.to_json()
+
+  for edit applicant in made.applicants { rng.shuffle(edit applicant.categories) }
+  tree = Tree.read_json(made.to_json()) else panic("an intake is JSON")
+  shuffled = with_keys_shuffled(tree, edit rng)
+
+  with_tool(() => {
+    for command in ["offers -", "explain -", "compare -"] {
+      result = run_command(command, input: tidy)
+      expect result.exit_code == 0
+      expect run_command(command, input: shuffled) == result
+    }
   })
 }

@@ -2,7 +2,7 @@
 // become the market's positions, and where Python's answers are checked on their way in.
 import tasks
 import ./faithful {
-  are_applications_of, are_places_in, are_positions_in, are_quotas_of, are_rankings_of, has_number,
+  are_applications_of, are_positions_in, are_quotas_of, are_rankings_of, has_number,
 }
 import ./intake { Intake, Program, general }
 import ./market { Application, Market, Quota }
@@ -17,7 +17,7 @@ pub type Season {
   pub readonly applicants: Map<Int, Size>,  // by application number
 }
   claim @intake.is_consistent() and are_positions_in(@intake, @applicants)
-  claim are_quotas_of(@intake.programs, @market.quotas)
+  claim are_quotas_of(@intake, @market.quotas)
   claim are_applications_of(@intake, @market.applications)
   claim are_rankings_of(@intake, @ranked, @market.rankings)
 
@@ -117,7 +117,8 @@ fn Season.admissions(self, enrollments: [Enrollment]) -> List<Admission> {
 }
 
 fn quotas(intake: Intake) -> List<Quota> {
-  claim are_quotas_of(intake.programs, result)
+  proved require intake.is_consistent()
+  claim are_quotas_of(intake, result)
 
   var all = List<Quota>()
   for program, details in intake.programs { all += program_quotas(program, details) }
@@ -127,7 +128,7 @@ fn quotas(intake: Intake) -> List<Quota> {
 
 // The order matters: a program's general places come first, so applicants try them first.
 fn program_quotas(program: Size, details: Program) -> List<Quota> {
-  claim are_places_in(details, result) and every quota in result { quota.program == program }
+  claim every quota in result { quota.program == program }
 
   var all: List<Quota> = [Quota { program, category: none, places: details.general }]
   for category, places in details.reserved { all.push(Quota { program, category, places }) }

@@ -35,6 +35,9 @@ class Intake:
     def __init__(self, source):
         data = json.loads(source)
         self.programs, self.applicants = data["programs"], data["applicants"]
+        for program in self.programs:
+            reserved = program["reserved"]
+            program["reserved"] = {kind: reserved[kind] for kind in data["categories"] if kind in reserved}
         self.places = {each["name"]: {"general": each["general"], **each["reserved"]} for each in self.programs}
 
         weights = {program["name"]: program["weights"] for program in self.programs}
@@ -226,6 +229,7 @@ def scrambled(source):
         rng.shuffle(applicant["categories"])
         if rng.random() < 0.02:
             applicant["choices"] = []
+    rng.shuffle(data["categories"])
     return json.dumps(data)
 
 
