@@ -1,10 +1,6 @@
 # Notes
 
 ## Open questions
-- **Should the order of the keys in `reserved` decide who gets in?** It's the order in rule 8, and
-  tools such as `jq -S` change it without a word. In the default invented intake, sorting the keys
-  changes the program of 12 in 1,000 applicants, of whom 4 lose their place. Following the order of
-  the `categories` list would be safe from that, but every program would have to share it.
 - **Should a program that weighs no subject be refused?** It's accepted, as is one whose weights are
   all 0. Everyone then ties, so its places go by application number, with no warning.
 
@@ -20,15 +16,18 @@
 7. The rankings are the old module's, unchanged, and so is the old outcome that's checked. The places,
    categories and choices are the intake's.
 8. Within a program, an applicant takes a general place if it would have them, and otherwise the
-   first reserved place that would, in the order that the program lists them. Of the outcomes that
+   first reserved place that would, in the order of the `categories` list. Of the outcomes that
    keep rules 1 to 4 and that order, each applicant gets their best place.
 9. `compare`'s totals and differences are true of the two outcomes.
+10. Reordering the keys of any object in an accepted file changes nothing that any command prints.
 
 ## Other rules
 - A reserved place that no eligible applicant wants stays empty, even while others are turned away.
 - General places come first, so reserved places come on top of those that their group wins in open
   competition. Nobody is moved from one category's place to another's to make room for someone
   ranked lower.
+- `explain` and `compare` list a program's kinds of place in rule 8's order, and the old rounds are
+  given the reserved places in that order too.
 - Applicants prefer programs, not kinds of place. Missing a program's general place and getting its
   reserved one is no rejection, and `compare` counts a change of kind as neither better nor worse.
 - `compare` goes by each applicant's best old place, even one that broke a rule. A program that they

@@ -38,11 +38,15 @@ and `compare` about 100.
 
 ## The input
 It's JSON, as in [examples/small.json](examples/small.json). Numbers are whole, and not negative.
-- `categories` lists the groups that places can be reserved for.
+- `categories` lists the groups that places can be reserved for, once each. Its order is the
+  university's policy for all programs: an applicant takes a program's general place if it would have
+  them, and otherwise the first reserved place that would, in this order.
 - A program has a `name`, `weights` by subject, its number of `general` places, and any `reserved`
-  places by category. The order of those categories can change who gets in, so don't sort the keys.
+  places by category.
 - An applicant has an application `number`, a `name`, `scores` by subject, any `categories`, and
   `choices` from the most wanted program to the least.
+
+The order of an object's keys means nothing, and nor does the order of an applicant's `categories`.
 
 A program ranks its applicants by their points, the weighted sum of their scores. A tie goes to the
 lower application number.
@@ -56,16 +60,18 @@ lower application number.
 - Nobody is left with nothing if a program that they chose has more general places than it has
   applicants ahead of them.
 - Within a program, each applicant has the first kind of place that would have them: general, and
-  then reserved in the program's order. Of all the outcomes that keep that order and the rules, every
-  applicant gets their best place, and only one outcome does that. One that ignores the order can
-  place more people (see NOTES.md).
+  then reserved in the order of the `categories` list. Of all the outcomes that keep that order and
+  the rules, every applicant gets their best place, and only one outcome does that. One that ignores
+  the order can place more people (see NOTES.md).
 
 **What it's worked out from** (src/faithful.stet), once the JSON has been decoded:
 - An intake is accepted exactly when no program, application number or choice is repeated, the
   `categories` list names none twice, every program and category that's named exists, no category is
   called "general", and no score is missing.
-- The places, categories and choices are that intake's. The rankings are those that Python returned
-  for it, rank by rank, and so is the old outcome that `compare` checks, enrollment by enrollment.
+- The places, categories and choices are that intake's, and each program's reserved places are in the
+  order of its `categories` list, whatever the order of the keys in `reserved`.
+- The rankings are those that Python returned for that intake, rank by rank, and so is the old outcome
+  that `compare` checks, enrollment by enrollment.
 
 **The reports,** up to where they're put into words:
 - `offers`, `explain` and `compare` all work from the outcome above, and `--applicant` picks the
@@ -84,14 +90,16 @@ to each program, once each, and that its enrollments name applicants and places 
 
 **Only tested:**
 - The Python module and src/old_module.py, which calls it, including the points and the order that
-  they give. So is that a good answer from Python is never refused.
+  they give. So is that a good answer from Python is never refused, and that the old rounds get the
+  reserved places in the list's order.
 - Decoding the file, and inventing applicants.
 - Putting results into words: names, points, the CSV's rows, the table's columns, which complaints
   are printed, and the totals on the "Differences" line.
 - That nothing panics outside deferred acceptance, and that a crash in Python is reported as one.
 - That the outcome doesn't depend on the order of applicants or programs in the file, and can't be
   improved by misstating one's choices.
+- That nothing printed changes if any object's keys, or an applicant's categories, are reordered.
 
 test/end_to_end.py works out every line of `offers`, `explain` and `compare` for itself, and compares
 them with the built program's. It does that for 50,000 invented applicants, and for 5,000 with many
-ties, shuffled application numbers and programs that have no places of some kinds.
+ties, shuffled application numbers and categories, and programs that have no places of some kinds.

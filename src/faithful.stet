@@ -32,15 +32,53 @@ pub spec fn are_places_in(program: Program, categories: [Name], quotas: [Quota])
     and (every quota in quotas[1..] {
       quota.category is some(category) and program.reserved.get(category) == quota.places
     })
+    and (every category, _ in program.reserved {
+      any quota in quotas { quota.category == category }
+    })
     and every later in 1..quotas.size {
-      every earlier in 1..later { is_listed_before(categories, quotas[earlier], quotas[later]) }
+      every earlier in 1..later {
+        is_listed_before(categories, quotas[earlier].category, quotas[later].category)
+      }
     }
 }
 
-spec fn is_listed_before(categories: [Name], one: Quota, other: Quota) -> Bool {
+spec fn is_listed_before(categories: [Name], one: Name?, other: Name?) -> Bool {
   any later in 0..categories.size {
-    other.category == categories[later]
-      and any earlier in 0..later { one.category == categories[earlier] }
+    other == categories[later] and any earlier in 0..later { one == categories[earlier] }
+  }
+}
+
+// So programs that differ only in the order of their keys offer the same places in the same order.
+pub proof fn key_order_is_ignored(
+  categories: [Name],
+  one: Program,
+  other: Program,
+  ones: [Quota],
+  others: [Quota],
+) {
+  require categories.all_distinct(category => category), one == other
+  require are_places_in(one, categories, ones), are_places_in(other, categories, others)
+  claim ones.size == others.size and every at, quota in ones {
+    quota.category == others[at].category and quota.places == others[at].places
+  }
+
+  spec these = ones[1..].map(quota => quota.category)
+  spec those = others[1..].map(quota => quota.category)
+  lists_each_key(one, categories, ones)
+  lists_each_key(other, categories, others)
+  prove every kind in these { those.has(kind) }
+  prove every kind in those { these.has(kind) }
+  same_members_sorted(these, those, (a, b) => is_listed_before(categories, a, b))
+  prove every at in 1..ones.size {
+    ones[at].category == these[at - 1] and others[at].category == those[at - 1]
+  }
+}
+
+proof fn lists_each_key(program: Program, categories: [Name], quotas: [Quota]) {
+  require are_places_in(program, categories, quotas)
+  claim every kind: Name? {
+    quotas[1..].map(quota => quota.category).has(kind)
+      == (kind is some(name) and program.reserved.has(name))
   }
 }
 

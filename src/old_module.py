@@ -4,8 +4,15 @@ from stet import Enrollment, Ranked
 
 
 def as_dictionaries(intake):
+    # The old module tries reserved places in the order of their keys, which has to be the list's.
+    order = {category: at for at, category in enumerate(intake.categories)}
     programs = [
-        {"name": each.name, "weights": each.weights, "general": each.general, "reserved": each.reserved}
+        {
+            "name": each.name,
+            "weights": each.weights,
+            "general": each.general,
+            "reserved": {category: each.reserved[category] for category in sorted(each.reserved, key=order.get)},
+        }
         for each in intake.programs
     ]
     applicants = [

@@ -2,9 +2,9 @@
 // become the market's positions, and where Python's answers are checked on their way in.
 import tasks
 import ./faithful {
-  are_applications_of, are_positions_in, are_quotas_of, are_rankings_of, has_number,
+  are_applications_of, are_places_in, are_positions_in, are_quotas_of, are_rankings_of, has_number,
 }
-import ./intake { Intake, Program, general }
+import ./intake { Intake, Name, Program, general }
 import ./market { Application, Market, Quota }
 import ./old_module { Enrollment, OldModule, Ranked }
 import ./ranking { Ranking }
@@ -120,18 +120,53 @@ fn quotas(intake: Intake) -> List<Quota> {
   proved require intake.is_consistent()
   claim are_quotas_of(intake, result)
 
+  order = positions_by_name(intake.categories)
   var all = List<Quota>()
-  for program, details in intake.programs { all += program_quotas(program, details) }
+  for program, details in intake.programs {
+    all += program_quotas(program, details, intake.categories, order)
+  }
 
   all
 }
 
-// The order matters: a program's general places come first, so applicants try them first.
-fn program_quotas(program: Size, details: Program) -> List<Quota> {
+fn positions_by_name(categories: [Name]) -> Map<Name, Size> {
+  proved require categories.all_distinct(category => category)
+  claim every at, category in categories { result.get(category) == at }
+
+  var positions = Map<Name, Size>()
+  for at, category in categories { positions[category] = at }
+  positions
+}
+
+// The order matters, since applicants try a program's quotas from first to last. `order` has each
+// category's position in `categories`, so that a long list isn't searched for every program.
+fn program_quotas(
+  program: Size,
+  details: Program,
+  categories: [Name],
+  order: Map<Name, Size>,
+) -> List<Quota> {
+  proved require every at, category in categories { order.get(category) == at }
+  proved require every category, _ in details.reserved { categories.has(category) }
+  claim are_places_in(details, categories, result)
   claim every quota in result { quota.program == program }
 
+  listed = details.reserved.keys().sorted_by(category => order[category])
+  prove every category in listed { details.reserved.has(category) }
+  prove listed.all_distinct(category => category)
+  prove every later in 0..listed.size {
+    every earlier in 0..later { order[listed[earlier]] < order[listed[later]] }
+  }
+
+  prove every category in listed {
+    order[category] < categories.size and categories[order[category]] == category
+  }
+
   var all: List<Quota> = [Quota { program, category: none, places: details.general }]
-  for category, places in details.reserved { all.push(Quota { program, category, places }) }
+  for category in listed {
+    all.push(Quota { program, category, places: details.reserved[category] })
+  }
+
   all
 }
 
