@@ -408,3 +408,35 @@ test "no command cares about the order of any keys, or of an applicant's categor
     }
   })
 }
+
+// Ana has the lower number, and Ben the better essay.
+const ana_and_ben: List<Text> = [
+  `{"number": 1, "name": "Ana", "scores": {"essay": 10, "math": 99}, "choices": ["Law"]}`,
+  `{"number": 2, "name": "Ben", "scores": {"essay": 99, "math": 10}, "choices": ["Law"]}`,
+]
+
+test "a program that weighs nothing is refused" with scenarios {
+  command = each("offers", "explain", "compare")
+  input = intake_file("[]", [`{"name": "Law", "weights": {}, "general": 1}`], ana_and_ben)
+  with_tool(() => {
+    expect run_command("{command} -", input: input) == refused("program Law has no weight above 0")
+  })
+}
+
+test "weights that are all 0 are refused, even with no places or applicants" with scenarios {
+  command = each("offers", "explain", "compare")
+  history = `{"name": "History", "weights": {"essay": 0, "math": 0}, "general": 0}`
+  input = intake_file("[]", [essay_program("Law", 1, `{}`), history], ana_and_ben)
+  with_tool(() => {
+    expect run_command("{command} -", input: input)
+      == refused("program History has no weight above 0")
+  })
+}
+
+test "a weight of 0 beside a positive one is fine" with scenarios {
+  law = `{"name": "Law", "weights": {"math": 0, "essay": 1}, "general": 1}`
+  with_tool(() => {
+    expect run_command("offers -", input: intake_file("[]", [law], ana_and_ben))
+      == printed("number,name,program,place\n1,Ana,,\n2,Ben,Law,general")
+  })
+}
