@@ -40,7 +40,8 @@ Intake is Json
 
 pub data Invalid { message: Text }
 
-// Each name and application number stands for one thing, and all that's named exists.
+// Each name and application number stands for one thing, all that's named exists, and each program
+// has something to rank its applicants by.
 pub spec fn Intake.is_consistent(self) -> Bool {
   not @categories.has(general)
     and @categories.all_distinct(category => category)
@@ -49,7 +50,12 @@ pub spec fn Intake.is_consistent(self) -> Bool {
     and (every program in @programs {
       every category, _ in program.reserved { @categories.has(category) }
     })
+    and (every program in @programs { program.weighs_something() })
     and every applicant in @applicants { applicant.fits(self) }
+}
+
+spec fn Program.weighs_something(self) -> Bool {
+  any _, weight in @weights { weight > 0 }
 }
 
 pub spec fn Applicant.fits(self, intake: Intake) -> Bool {

@@ -1,10 +1,12 @@
 import ./samples { small }
 
-// Why the small example is refused after one edit.
-fn refusal(from: Str, to: Str) -> Text {
-  _ = parse(small.replace(from, to)) catch e { return e.message }
+fn verdict_on(source: [u8]) -> Text {
+  _ = parse(source) catch e { return e.message }
   "accepted"
 }
+
+// Why the small example is refused after one edit.
+fn refusal(from: Str, to: Str) -> Text { verdict_on(small.replace(from, to)) }
 
 test "the small example is read" {
   intake = parse(small)
@@ -59,5 +61,26 @@ test "any name is either accepted, or refused in words that single out its fault
     expect has_controls
   } else {
     expect verdict == "accepted" and not name.is_blank() and not has_controls
+  }
+}
+
+type Weight = Int where 0 <= it <= 2
+
+test "an intake is accepted exactly when each program has a weight above 0" (
+  weights_by_program: List<List<Weight>>,
+  places: Whole,
+) {
+  var programs = List<Program>()
+  for at, drawn in weights_by_program {
+    var weights = Map<Name, Whole>()
+    for subject, weight in drawn { weights["subject {subject}"] = weight }
+    programs.push(Program { name: "P{at}", weights, general: places })
+  }
+
+  source = Intake { programs, applicants: [] }.to_json()
+  if weights_by_program.find_where(drawn => drawn.sum() == 0) is some(at) {
+    expect verdict_on(source) == "program P{at} has no weight above 0"
+  } else {
+    expect verdict_on(source) == "accepted"
   }
 }

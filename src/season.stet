@@ -21,6 +21,11 @@ pub type Season {
   claim are_applications_of(@intake, @market.applications)
   claim are_rankings_of(@intake, @ranked, @market.rankings)
 
+  // Places are only given out from a Season, so no program's go by application number alone.
+  claim every program in @intake.programs {
+    not every _, weight in program.weights { weight == 0 }
+  }
+
 pub data OldModuleError { message: Text }
 
 // A call of the old module panics if Python's process dies, as it may when memory runs out.
