@@ -1,8 +1,7 @@
 # Notes
 
 ## Open questions
-- **Should a program that weighs no subject be refused?** It's accepted, as is one whose weights are
-  all 0. Everyone then ties, so its places go by application number, with no warning.
+None.
 
 ## Rules that must always hold
 1. Nobody gets two places.
@@ -20,6 +19,7 @@
    keep rules 1 to 4 and that order, each applicant gets their best place.
 9. `compare`'s totals and differences are true of the two outcomes.
 10. Reordering the keys of any object in an accepted file changes nothing that any command prints.
+11. No places are given out from a file in which a program has no weight above 0.
 
 ## Other rules
 - A reserved place that no eligible applicant wants stays empty, even while others are turned away.
@@ -40,6 +40,7 @@
   name that's blank or has control characters or direction marks. Names have to match exactly, so
   "General" is an ordinary category.
 - A file whose `categories` list names one twice is refused. An applicant may repeat one of their own.
+- A file is refused if any program has no weight above 0, even one with no places or no applicants.
 - An applicant may choose nothing, and a program may have no places.
 - In the CSV, a name that a spreadsheet would run as a formula gets a `'` in front.
 - The CSV is plain UTF-8, with no byte-order mark.

@@ -42,7 +42,7 @@ It's JSON, as in [examples/small.json](examples/small.json). Numbers are whole, 
   university's policy for all programs: an applicant takes a program's general place if it would have
   them, and otherwise the first reserved place that would, in this order.
 - A program has a `name`, `weights` by subject, its number of `general` places, and any `reserved`
-  places by category.
+  places by category. At least one of its weights has to be above 0.
 - An applicant has an application `number`, a `name`, `scores` by subject, any `categories`, and
   `choices` from the most wanted program to the least.
 
@@ -67,7 +67,8 @@ lower application number.
 **What it's worked out from** (src/faithful.stet), once the JSON has been decoded:
 - An intake is accepted exactly when no program, application number or choice is repeated, the
   `categories` list names none twice, every program and category that's named exists, no category is
-  called "general", and no score is missing.
+  called "general", every program has a weight above 0, and no score is missing. No command gives out
+  places from an intake that breaks one of those.
 - The places, categories and choices are that intake's, and each program's reserved places are in the
   order of its `categories` list, whatever the order of the keys in `reserved`.
 - The rankings are those that Python returned for that intake, rank by rank, and so is the old outcome

@@ -124,7 +124,8 @@ spec fn are_by_name(programs: [Program], by_name: Map<Text, Program>) -> Bool {
 fn check_programs(intake: Intake, categories: Set<Name>) -> Map<Text, Program> {
   claim succeeds
     == (intake.programs.all_distinct(program => program.name) and every program in intake.programs {
-      every category, _ in program.reserved { categories.has(category) }
+      program.weighs_something()
+        and every category, _ in program.reserved { categories.has(category) }
     })
 
   claim if succeeds { are_by_name(intake.programs, result) }
@@ -133,7 +134,7 @@ fn check_programs(intake: Intake, categories: Set<Name>) -> Map<Text, Program> {
   for at, program in intake.programs {
     invariant are_by_name(intake.programs[..at], programs)
     invariant every each in intake.programs[..at] {
-      every category, _ in each.reserved { categories.has(category) }
+      each.weighs_something() and every category, _ in each.reserved { categories.has(category) }
     }
 
     if programs.has(program.name) {
@@ -182,11 +183,14 @@ fn check_applicants(intake: Intake, categories: Set<Name>, programs: Map<Text, P
 }
 
 fn Program.mistake(self, categories: Set<Name>) -> Text? {
-  claim (result is none) == every category, _ in @reserved { categories.has(category) }
+  claim (result is none)
+    == (@weighs_something() and every category, _ in @reserved { categories.has(category) })
 
   for category, _ in @reserved {
     if not categories.has(category) { return "reserves places for an unknown category: {category}" }
   }
+
+  if @weights.all((_, weight) => weight == 0) { return "has no weight above 0" }
 
   none
 }

@@ -221,7 +221,7 @@ test "the largest numbers are exact, and an applicant may choose nothing" with s
   input = concat([
     `{"programs": [{"name": "Law", "weights": {"x": MAX}, "general": 0},`,
     `{"name": "Art", "weights": {"y": 1}, "general": 0},`,
-    `{"name": "Música", "weights": {}, "general": MAX}], "applicants": [`,
+    `{"name": "Música", "weights": {"y": 1}, "general": MAX}], "applicants": [`,
     `{"number": 0, "name": "Al", "scores": {}, "choices": []},`,
     `{"number": MAX, "name": "Zoë", "scores": {"x": MAX, "y": 1},`,
     `"choices": ["Law", "Art", "Música"]}]}`,
