@@ -66,12 +66,11 @@ pub proof fn key_order_is_ignored(
   spec those = others[1..].map(quota => quota.category)
   lists_each_key(one, categories, ones)
   lists_each_key(other, categories, others)
+
+  // Both have the same categories, and the list leaves only one way to order them.
   prove every kind in these { those.has(kind) }
   prove every kind in those { these.has(kind) }
   same_members_sorted(these, those, (a, b) => is_listed_before(categories, a, b))
-  prove every at in 1..ones.size {
-    ones[at].category == these[at - 1] and others[at].category == those[at - 1]
-  }
 }
 
 proof fn lists_each_key(program: Program, categories: [Name], quotas: [Quota]) {

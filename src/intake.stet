@@ -133,9 +133,6 @@ fn check_programs(intake: Intake, categories: Set<Name>) -> Map<Text, Program> {
   var programs = Map<Text, Program>()
   for at, program in intake.programs {
     invariant are_by_name(intake.programs[..at], programs)
-    invariant every each in intake.programs[..at] {
-      each.weighs_something() and every category, _ in each.reserved { categories.has(category) }
-    }
 
     if programs.has(program.name) {
       fail Invalid { message: "program {program.name} appears twice" }

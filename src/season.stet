@@ -157,7 +157,8 @@ fn program_quotas(
   claim every quota in result { quota.program == program }
 
   listed = details.reserved.keys().sorted_by(category => order[category])
-  prove every category in listed { details.reserved.has(category) }
+
+  // No two keys share a position in the list, so the sort has no ties for their order to settle.
   prove listed.all_distinct(category => category)
   prove every later in 0..listed.size {
     every earlier in 0..later { order[listed[earlier]] < order[listed[later]] }
