@@ -21,7 +21,7 @@ pub type Season {
   claim are_applications_of(@intake, @market.applications)
   claim are_rankings_of(@intake, @ranked, @market.rankings)
 
-  // Places are only given out from a Season, so no program's go by application number alone.
+  // Places are only given out from a Season, so never while a program ignores every score.
   claim every program in @intake.programs {
     not every _, weight in program.weights { weight == 0 }
   }
