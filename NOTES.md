@@ -20,6 +20,10 @@ None.
 9. `compare`'s totals and differences are true of the two outcomes.
 10. Reordering the keys of any object in an accepted file changes nothing that any command prints.
 11. No places are given out from a file in which a program has no weight above 0.
+12. No round prints an outcome in which a holder has less than the program that they were offered.
+13. Nobody is placed outside their open choices.
+14. In a later round, rules 1 to 5 and 8 hold with each applicant wanting only their open choices, in
+    the intake's order. The rankings stay those of the whole intake.
 
 ## Other rules
 - A reserved place that no eligible applicant wants stays empty, even while others are turned away.
@@ -34,7 +38,7 @@ None.
   didn't choose counts as below those that they did, and above no place. Someone who only loses extra
   places is "left with their best place", a total that's printed only if it isn't 0.
 - All of a program's places use the same ranking, and there's no minimum score.
-- An explanation covers only the choices above the applicant's place, and names no other applicant.
+- An explanation covers only the open choices above the applicant's place, and names nobody else.
 - A whole file is refused for an unknown field, program or category, a repeated program, application
   number or choice, a missing score that a chosen program weighs, a category called "general", or a
   name that's blank or has control characters or direction marks. Names have to match exactly, so
@@ -45,3 +49,12 @@ None.
 - In the CSV, a name that a spreadsheet would run as a formula gets a `'` in front.
 - The CSV is plain UTF-8, with no byte-order mark.
 - The old module isn't rewritten for speed, even though `compare` can take minutes on long lists.
+- A sheet's headings, replies and programs have to match exactly, so `Accept`, ` accept` and a
+  program without the `'` that `offers` gave it are refused. A number is digits alone, and 007 is 7.
+- A sheet is UTF-8 with commas, and every row has as many cells as the headings. Blank lines are
+  skipped, but a row of empty cells is refused for having no number. The sheet can't be `-`.
+- The row of someone who withdrew is checked like any other, and keeps its `declined` program.
+- Only the last sheet counts, so a reply can be changed. Clearing an `accept` or a `withdraw` reopens
+  choices, and the round is refused if that would cost a holder their place.
+- Letters and the lines about lost offers name programs as the intake does, with no `'` added.
+- A bad intake is reported before a bad sheet, and a lost offer before an unknown `--applicant`.
