@@ -19,7 +19,9 @@ pub type Market {
   program_quotas: List<List<Size>>,
 }
   claim are_consistent(@quotas, @applications, @rankings)
-  claim ranks_only_applicants(@rankings, @applications)
+  claim every ranking in @rankings {
+    every applicant in ranking.order { applicant < @applications.size }
+  }
   claim @program_quotas.size == @rankings.size and is_grouping(@program_quotas, @quotas)
 
 // Every program that's named exists, and ranks everyone who chose it.
@@ -36,7 +38,7 @@ pub spec fn are_consistent(
     }
 }
 
-spec fn ranks_only_applicants(rankings: [Ranking], applications: [Application]) -> Bool {
+pub spec fn ranks_only_applicants(rankings: [Ranking], applications: [Application]) -> Bool {
   every program, ranking in rankings {
     every applicant in ranking.order {
       applicant < applications.size and applications[applicant].choices.has(program)
@@ -83,6 +85,17 @@ pub fn Market.of(
 
   program_quotas = group_by_program(quotas, rankings.size)
   Market { quotas, applications, rankings, program_quotas }
+}
+
+// The same market, where each applicant wants only some of their choices. The rankings stay whole,
+// so a rank still counts those who no longer want the program.
+pub fn Market.narrowed_to(self, take applications: List<Application>) -> Market {
+  proved require applications.size == @applications.size
+  proved require every applicant, application in applications {
+    every program in application.choices { @applications[applicant].choices.has(program) }
+  }
+
+  Market { ..self, applications }
 }
 
 fn ranks_every_choice(rankings: [Ranking], applications: [Application]) -> Bool {

@@ -5,7 +5,7 @@ import ./faithful {
   are_applications_of, are_places_in, are_positions_in, are_quotas_of, are_rankings_of, has_number,
 }
 import ./intake { Intake, Name, Program, general }
-import ./market { Application, Market, Quota }
+import ./market { Application, Market, Quota, ranks_only_applicants }
 import ./old_module { Enrollment, OldModule, Ranked }
 import ./ranking { Ranking }
 import ./rules { Admission, is_outcome }
@@ -20,6 +20,7 @@ pub type Season {
   claim are_quotas_of(@intake, @market.quotas)
   claim are_applications_of(@intake, @market.applications)
   claim are_rankings_of(@intake, @ranked, @market.rankings)
+  claim ranks_only_applicants(@market.rankings, @market.applications)
 
   // Places are only given out from a Season, so never while a program ignores every score.
   claim every program in @intake.programs {
