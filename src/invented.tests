@@ -2,6 +2,8 @@ import ./audit { Audit }
 import ./deferred
 import ./intake { parse }
 import ./offer_list
+import ./replies { Entry }
+import ./round { Round }
 import ./season { Season }
 
 type Applicants = Int where 0 <= it <= 80
@@ -31,7 +33,8 @@ test "the old rounds' only fault is passing people over, and deferred acceptance
 
 fn sorted_offers(made: Intake) -> Text {
   season = Season.of(made)
-  offer_list.text(season, deferred.admit(season.market)).lines().sorted().join("\n")
+  round = Round.of(season.market, List.filled(season.intake.applicants.size, Entry {}))
+  offer_list.text(season, round, has_replies: false).lines().sorted().join("\n")
 }
 
 test "the order of applicants and programs in the file doesn't matter" {

@@ -9,16 +9,25 @@ import ./intake
 import ./invented { invent }
 import ./letters
 import ./offer_list
+import ./replies { Entry }
+import ./round { OffersLost, Round }
 import ./season { OldModuleError, Season }
+import ./sheet
+import ./sheet_rows { BadSheet }
+import ./wording
 
 // Gives out university places by deferred acceptance, so that nobody is wrongly passed over.
 data Options { command: Command }
 
 type Command =
-  | offers(file: cli.FileOrDash)  // list each applicant's place, as CSV
+  | offers(file: cli.FileOrDash, Offers)  // list each applicant's place, as CSV
   | explain(file: cli.FileOrDash, Explain)  // give each applicant the cutoffs that they missed
   | compare(file: cli.FileOrDash)  // check the old and new outcomes, and list the differences
   | invent(Invent)  // make up an intake, as JSON
+
+data Offers {
+  after: cli.File?,  // run a later round, from the last round's CSV with its replies
+}
 
 data Explain {
   applicant: Int?,  // only the one with this application number
@@ -31,10 +40,12 @@ data Invent {
 }
 
 Options is cli.Cli { command as "COMMAND" }
+Offers is cli.Cli { after as "--after SHEET" }
 Explain is cli.Cli { applicant as "--applicant NUMBER" }
 Invent is cli.Cli
 
 data NoSuchApplicant { number: Int }
+data RoundRefused { messages: List<Text> }
 
 // Places are given out for the intake as it was read, and `compare` judges the old module's own
 // outcome.
@@ -46,6 +57,18 @@ claim before comparison.text(season, old_audit, _) { season.is_old_outcome(old_a
 
 fn load(file: cli.FileOrDash) -> Season {
   Season.of(intake.parse(io.reader_or_stdin(file.path()).read_all()))
+}
+
+fn run_round(season: Season, after: cli.File?) -> Round {
+  entries = if after is some(file) {
+    sheet.entries(season, sheet_rows.decode(io.read_text(file.path())))
+  } else {
+    List.filled(season.intake.applicants.size, Entry {})
+  }
+
+  Round.of(season.market, entries) catch OffersLost(lost) {
+    fail RoundRefused { messages: lost.losses.map(loss => wording.loss(season, loss)) }
+  }
 }
 
 fn explain(season: Season, only: Int?) -> Text {
@@ -69,9 +92,13 @@ fn compare(season: Season) -> Text {
 // Returns what the command prints.
 fn run(command: Command) -> Text {
   match command {
-    :offers(file) => {
+    :offers(file, options) => {
       season = load(file)
-      offer_list.text(season, deferred.admit(season.market))
+      offer_list.text(
+        season,
+        run_round(season, options.after),
+        has_replies: options.after is not none,
+      )
     }
     :explain(file, options) => explain(load(file), options.applicant)
     :compare(file) => compare(load(file))
@@ -89,8 +116,13 @@ fn main() -> u8 {
     return match e {
       io.Error(error) => report_error(2, "{error}")
       intake.Invalid(error) => report_error(2, error.message)
+      BadSheet(error) => report_error(2, "in the sheet, {error.message}")
       NoSuchApplicant(error) => report_error(2, "there's no applicant {error.number}")
       OldModuleError(error) => report_error(1, "the old module {error.message}")
+      RoundRefused(error) => {
+        for message in error.messages { _ = report_error(4, message) }
+        4
+      }
     }
   }
 

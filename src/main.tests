@@ -2,7 +2,7 @@
 import json { Tree }
 import random { Rng }
 import sim
-import server/scenarios { CommandResult, run_command }
+import server/scenarios { CommandResult, run_command, write_file }
 import ./intake { Intake }
 import ./old_module { Enrollment, OldModule }
 import ./samples { small, small_season }
@@ -438,5 +438,153 @@ test "a weight of 0 beside a positive one is fine" with scenarios {
   with_tool(() => {
     expect run_command("offers -", input: intake_file("[]", [law], ana_and_ben))
       == printed("number,name,program,place\n1,Ana,,\n2,Ben,Law,general")
+  })
+}
+
+// Seven applicants want five places, and `late` adds more applicants.
+fn seven_applicants(history_places: Int = 1, art_places: Int = 1, late: [Text] = []) -> Text {
+  programs = [
+    essay_program("Medicine", 1, `{}`),
+    essay_program("Nursing", 1, `{"rural": 1}`),
+    essay_program("History", history_places, `{}`),
+    essay_program("Art", art_places, `{}`),
+  ]
+  applicants: List<Text> = [
+    essayist(1, "Ana", 95, `[]`, `["Medicine", "Nursing"]`),
+    essayist(2, "Ben", 90, `[]`, `["Medicine", "Nursing"]`),
+    essayist(3, "Cleo", 85, `["rural"]`, `["Medicine", "Nursing"]`),
+    essayist(4, "Dev", 80, `[]`, `["Medicine", "History", "Art"]`),
+    essayist(5, "Eli", 75, `["rural"]`, `["Nursing", "History", "Art"]`),
+    essayist(6, "Fay", 70, `[]`, `["History"]`),
+    essayist(7, "Gus", 65, `["rural"]`, `["Nursing"]`),
+  ]
+  intake_file(`["rural"]`, programs, applicants + late)
+}
+
+const no_replies = """
+  number,name,program,place,reply
+  1,Ana,Medicine,general,
+  2,Ben,Nursing,general,
+  3,Cleo,Nursing,rural,
+  4,Dev,History,general,
+  5,Eli,Art,general,
+  6,Fay,,,
+  7,Gus,,,
+  """
+
+const first_replies = """
+  number,name,program,place,reply
+  1,Ana,Medicine,general,withdraw
+  2,Ben,Nursing,general,accept
+  3,Cleo,Nursing,rural,
+  4,Dev,History,general,decline
+  5,Eli,Art,general,decline
+  6,Fay,,,
+  7,Gus,,,
+  """
+
+fn run_after(command: Str, input: Str, sheet_file: [u8]) -> CommandResult {
+  write_file("sheet.csv", sheet_file)
+  run_command("{command} - --after sheet.csv", input: input)
+}
+
+test "offers prints the next sheet, which gives the same places if it's fed back" with scenarios {
+  expected = """
+    number,name,program,place,reply,declined,change
+    1,Ana,,,withdraw,,
+    2,Ben,Nursing,general,accept,,
+    3,Cleo,Medicine,general,,,up
+    4,Dev,,,,History,
+    5,Eli,Nursing,rural,,Art,new
+    6,Fay,History,general,,,new
+    7,Gus,,,,,
+    """
+  with_tool(() => {
+    expect run_after("offers", seven_applicants(), first_replies) == printed(expected)
+    expect run_after("offers", seven_applicants(), expected)
+      == printed(expected.replace(",up", ",").replace(",new", ","))
+  })
+}
+
+test "a third round remembers what was declined, and frees a reserved place" with scenarios {
+  second_replies = """
+    number,name,program,place,reply,declined,change
+    1,Ana,,,withdraw,,
+    2,Ben,Nursing,general,withdraw,,
+    3,Cleo,Medicine,general,,,up
+    4,Dev,,,,History,
+    5,Eli,Nursing,rural,accept,Art,new
+    6,Fay,History,general,decline,,new
+    7,Gus,,,,,
+    """
+  expected = """
+    number,name,program,place,reply,declined,change
+    1,Ana,,,withdraw,,
+    2,Ben,,,withdraw,,
+    3,Cleo,Medicine,general,,,
+    4,Dev,,,,History,
+    5,Eli,Nursing,general,accept,Art,
+    6,Fay,,,,History,
+    7,Gus,Nursing,rural,,,new
+    """
+  with_tool(() => {
+    expect run_after("offers", seven_applicants(), second_replies) == printed(expected)
+  })
+}
+
+test "a sheet may come from a spreadsheet, and have a late applicant" with scenarios {
+  programs = [essay_program("Law", 3, `{}`), essay_program("+Arts, evening", 1, `{}`)]
+  applicants = [
+    essayist(9, "Ana", 90, `[]`, `["Law"]`),
+    essayist(2, "Ben", 80, `[]`, `["Law", "+Arts, evening"]`),
+    essayist(5, "Cleo", 99, `[]`, `["Law"]`),
+  ]
+  saved = "\u{feff}reply,note,program,number\r\n,late,,5\r\n"
+    + ",\"rang, no answer\",\"'+Arts, evening\",2\r\naccept,,Law,9\r\n"
+  expected = """
+    number,name,program,place,reply,declined,change
+    9,Ana,Law,general,accept,,
+    2,Ben,Law,general,,,up
+    5,Cleo,Law,general,,,new
+    """
+  with_tool(() => {
+    expect run_after("offers", intake_file(`[]`, programs, applicants), saved) == printed(expected)
+  })
+}
+
+fn offers_lost(losses: [(Int, Str)]) -> CommandResult {
+  lines = losses.map(
+    ((number, program)) => "admissions: applicant {number} would lose the offer of {program}\n"
+  )
+  CommandResult { exit_code: 4, stderr: lines.join("") }
+}
+
+test "no round is printed if a late applicant or a cut would take an offer back" with scenarios {
+  command = "offers"
+  with_hal = seven_applicants(late: [essayist(8, "Hal", 99, `[]`, `["Nursing"]`)])
+  accepted = no_replies
+    .replace("Medicine,general,", "Medicine,general,accept")
+    .replace("Nursing,general,", "Nursing,general,accept")
+  with_tool(() => {
+    expect run_after(command, with_hal, "{accepted}\n8,Hal,,,") == offers_lost([(2, "Nursing")])
+    expect run_after(command, seven_applicants(history_places: 0, art_places: 2), no_replies)
+      == offers_lost([(4, "History")])
+    expect run_after(command, seven_applicants(history_places: 0, art_places: 0), no_replies)
+      == offers_lost([(4, "History"), (5, "Art")])
+  })
+}
+
+test "a bad sheet is refused" with scenarios {
+  command = "offers"
+  input = seven_applicants()
+  with_tool(() => {
+    expect run_after(command, input, first_replies.replace("7,Gus,,,", ""))
+      == refused("in the sheet, applicant 7 has no row")
+    expect run_after(command, input, no_replies.replace("Fay,,,", "Fay,,,accept"))
+      == refused("in the sheet, applicant 6 has no offer to accept")
+    expect run_after(command, input, run_command("offers -", input: input).stdout)
+      == refused("in the sheet, there's no reply column")
+    expect run_after(command, input, [0xff, 0xfe]) == refused(`"sheet.csv": it isn't UTF-8 text`)
+    expect run_command("{command} small.json --after x") == refused(`"x": no such file or folder`)
   })
 }

@@ -1,6 +1,7 @@
 // Phrases for reports. People count ranks and choices from 1.
 import ./decisions { Rejection }
 import ./old_module { Ranked }
+import ./round { Loss }
 import ./season { Season }
 
 pub fn person(season: Season, applicant: Size) -> Text {
@@ -54,4 +55,9 @@ pub fn reason(season: Season, applicant: Size, rejection: Rejection) -> Text {
     :place_left_empty => "not every {kind} place was filled"
     :passed_over(cutoff) => "the last {kind} place went to {standing(season, quota, cutoff)}"
   }
+}
+
+pub fn loss(season: Season, lost: Loss) -> Text {
+  number = season.intake.applicants[lost.applicant].number
+  "applicant {number} would lose the offer of {season.intake.programs[lost.program].name}"
 }
