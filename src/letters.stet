@@ -2,6 +2,8 @@
 import ./decisions { Decision, are_places_of, explains }
 import ./market { Market }
 import ./optimal { is_optimal }
+import ./replies { Entry }
+import ./round { Round }
 import ./rules { Admission }
 import ./season { Season }
 import ./wording
@@ -15,19 +17,19 @@ spec fn is_final(market: Market, applicant: Int, decision: Decision) -> Bool {
   }
 }
 
-pub fn to_everyone(season: Season, decisions: [Decision]) -> Text {
+pub fn to_everyone(season: Season, round: Round, decisions: [Decision]) -> Text {
   proved require decisions.size == season.intake.applicants.size
   proved require every applicant, decision in decisions {
-    is_final(season.market, applicant, decision)
+    is_final(round.market, applicant, decision)
   }
 
   List
-    .filled_by(decisions.size, applicant => to_one(season, applicant, decisions[applicant]))
+    .filled_by(decisions.size, applicant => to_one(season, round, applicant, decisions[applicant]))
     .join("\n")
 }
 
-pub fn to_one(season: Season, applicant: Size, decision: Decision) -> Text {
-  proved require is_final(season.market, applicant, decision)
+pub fn to_one(season: Season, round: Round, applicant: Size, decision: Decision) -> Text {
+  proved require is_final(round.market, applicant, decision)
 
   var letter =
     "{wording.person(season, applicant)}: {wording.places(season, applicant, decision.places)}\n"
@@ -40,5 +42,17 @@ pub fn to_one(season: Season, applicant: Size, decision: Decision) -> Text {
     }
   }
 
+  if closing(season, applicant, round.next_entry(applicant)) is some(line) {
+    letter.add("  {line}\n")
+  }
+
   letter
+}
+
+fn closing(season: Season, applicant: Size, entry: Entry) -> Text? {
+  match entry.reply {
+    :withdraw => "Withdrew"
+    :accept => "Accepted"
+    :empty | :decline => "Declined {wording.chosen(season, applicant, try entry.declined)}"
+  }
 }

@@ -30,7 +30,8 @@ data Offers {
 }
 
 data Explain {
-  applicant: Int?,  // only the one with this application number
+  applicant: Int?,   // only the one with this application number
+  after: cli.File?,  // run a later round, from the last round's CSV with its replies
 }
 
 data Invent {
@@ -41,7 +42,7 @@ data Invent {
 
 Options is cli.Cli { command as "COMMAND" }
 Offers is cli.Cli { after as "--after SHEET" }
-Explain is cli.Cli { applicant as "--applicant NUMBER" }
+Explain is cli.Cli { applicant as "--applicant NUMBER", after as "--after SHEET" }
 Invent is cli.Cli
 
 data NoSuchApplicant { number: Int }
@@ -71,16 +72,16 @@ fn run_round(season: Season, after: cli.File?) -> Round {
   }
 }
 
-fn explain(season: Season, only: Int?) -> Text {
+fn explain(season: Season, round: Round, only: Int?) -> Text {
   // Nobody who asks for one applicant's letter gets another's.
-  claim before letters.to_one(_, addressee, _) {
+  claim before letters.to_one(_, _, addressee, _) {
     only is none or season.intake.applicants.get(addressee)?.number == only
   }
 
-  all = decisions.decide(season.market, deferred.admit(season.market))
-  number = only else return letters.to_everyone(season, all)
+  all = decisions.decide(round.market, round.outcome)
+  number = only else return letters.to_everyone(season, round, all)
   applicant = season.applicants.get(number) else fail NoSuchApplicant { number }
-  letters.to_one(season, applicant, all[applicant])
+  letters.to_one(season, round, applicant, all[applicant])
 }
 
 fn compare(season: Season) -> Text {
@@ -100,7 +101,10 @@ fn run(command: Command) -> Text {
         has_replies: options.after is not none,
       )
     }
-    :explain(file, options) => explain(load(file), options.applicant)
+    :explain(file, options) => {
+      season = load(file)
+      explain(season, run_round(season, options.after), options.applicant)
+    }
     :compare(file) => compare(load(file))
     :invent(options) => invent(options.applicants, options.programs, options.seed).to_json()
   }

@@ -560,7 +560,7 @@ fn offers_lost(losses: [(Int, Str)]) -> CommandResult {
 }
 
 test "no round is printed if a late applicant or a cut would take an offer back" with scenarios {
-  command = "offers"
+  command = each("offers", "explain", "explain --applicant 1", "explain --applicant 99")
   with_hal = seven_applicants(late: [essayist(8, "Hal", 99, `[]`, `["Nursing"]`)])
   accepted = no_replies
     .replace("Medicine,general,", "Medicine,general,accept")
@@ -575,7 +575,7 @@ test "no round is printed if a late applicant or a cut would take an offer back"
 }
 
 test "a bad sheet is refused" with scenarios {
-  command = "offers"
+  command = each("offers", "explain", "explain --applicant 1", "explain --applicant 99")
   input = seven_applicants()
   with_tool(() => {
     expect run_after(command, input, first_replies.replace("7,Gus,,,", ""))
@@ -586,5 +586,49 @@ test "a bad sheet is refused" with scenarios {
       == refused("in the sheet, there's no reply column")
     expect run_after(command, input, [0xff, 0xfe]) == refused(`"sheet.csv": it isn't UTF-8 text`)
     expect run_command("{command} small.json --after x") == refused(`"x": no such file or folder`)
+  })
+}
+
+test "a later round's letters cover open choices, with the whole intake's ranks" with scenarios {
+  expected = """
+    Ana (no. 1): no place
+      Withdrew
+
+    Ben (no. 2): Nursing (choice 2), general place
+      Accepted
+
+    Cleo (no. 3): Medicine (choice 1), general place
+
+    Dev (no. 4): no place
+      Not admitted to Medicine (choice 1), at rank 4 with 80 points:
+        the general cutoff was rank 3 with 85 points
+      Declined History (choice 2)
+
+    Eli (no. 5): Nursing (choice 1), rural place
+      Declined Art (choice 3)
+
+    Fay (no. 6): History (choice 1), general place
+
+    Gus (no. 7): no place
+      Not admitted to Nursing (choice 1), at rank 5 with 65 points:
+        the general cutoff was rank 2 with 90 points
+        the rural cutoff was rank 4 with 75 points
+    """
+  with_tool(() => {
+    expect run_after("explain", seven_applicants(), first_replies) == printed(expected)
+  })
+}
+
+test "a letter names an earlier declined program only if there's no other reply" with scenarios {
+  (reply, letter) = each(
+    ("", "Nursing (choice 1), general place\n  Declined History (choice 2)"),
+    ("accept", "Nursing (choice 1), general place\n  Accepted"),
+    ("decline", "no place\n  Declined Nursing (choice 1)"),
+    ("withdraw", "no place\n  Withdrew"),
+  )
+  rows = "number,program,declined,reply\n1,,,\n2,Nursing,History,{reply}\n3,,,\n4,,,\n5,,,"
+  with_tool(() => {
+    expect run_after("explain --applicant 2", small.utf8_lossy(), rows)
+      == printed("Ben (no. 2): {letter}")
   })
 }

@@ -9,12 +9,15 @@ pub fn person(season: Season, applicant: Size) -> Text {
   "{details.name} (no. {details.number})"
 }
 
-// The quota's program, and how much the applicant wants it.
-pub fn choice(season: Season, applicant: Size, quota: Size) -> Text {
-  name = season.program_name(quota)
-  choices = season.market.applications[applicant].choices
-  at = choices.find(season.market.quotas[quota].program) else return "{name} (not chosen)"
+// The program, and how much the applicant wants it.
+pub fn chosen(season: Season, applicant: Size, program: Size) -> Text {
+  name = season.intake.programs[program].name
+  at = season.market.applications[applicant].choices.find(program) else return "{name} (not chosen)"
   "{name} (choice {at + 1})"
+}
+
+fn choice(season: Season, applicant: Size, quota: Size) -> Text {
+  chosen(season, applicant, season.market.quotas[quota].program)
 }
 
 pub fn places(season: Season, applicant: Size, quotas: [Size]) -> Text {
