@@ -632,3 +632,24 @@ test "a letter names an earlier declined program only if there's no other reply"
       == printed("Ben (no. 2): {letter}")
   })
 }
+
+test "awkward names and the largest number survive from sheet to sheet" with scenarios {
+  offer =
+    each("=Law", "'=Law", "'Tis", "-5", "+44 20", "a,=b", "Art; @home", "\"Q\"", " Música ", "＝X")
+  declined = "'{offer}"
+  programs = [offer, declined].map(
+    name => "\{\"name\": {json.encode(name)}, \"weights\": \{\"essay\": 1}, \"general\": 1}"
+  )
+  choices = "[{json.encode(offer)}, {json.encode(declined)}]"
+  applicant = essayist(Int.max_value(), each("Ana", "=Ana"), 1, `[]`, choices)
+  input = intake_file(`[]`, programs, [essayist(1, "Ben", 2, `[]`, choices), applicant])
+  with_tool(() => {
+    [headings, bens, anas] =
+      run_command("offers -", input: input).stdout.lines() else panic("two rows")
+    second = run_after("offers", input, "{headings},reply\n{bens},withdraw\n{anas},decline")
+    letter = run_after("explain --applicant {Int.max_value()}", input, second.stdout).stdout
+    expect letter.ends_with(
+      "): {offer} (choice 1), general place\n  Declined {declined} (choice 2)\n"
+    )
+  })
+}

@@ -10,6 +10,7 @@ import itertools
 import json
 import os
 import random
+import re
 import subprocess
 import sys
 from pathlib import Path
@@ -29,12 +30,37 @@ def assert_same_lines(printed, expected):
         assert line == wanted, f"printed {line!r}, but expected {wanted!r}"
 
 
+BLANK_ROW = {"program": "", "reply": "", "declined": ""}
+
+
+def above(applicant, program):
+    return list(itertools.takewhile(lambda choice: choice != program, applicant["choices"]))
+
+
+def open_choices(applicant):
+    offer, reply = applicant["row"]["program"], applicant["row"]["reply"]
+    if reply:
+        return {"accept": [offer], "decline": above(applicant, offer), "withdraw": []}[reply]
+    return above(applicant, offer) + [offer] if offer else above(applicant, applicant["row"]["declined"])
+
+
+def held_offer(applicant):
+    return applicant["row"]["program"] if applicant["row"]["reply"] in ["accept", ""] else ""
+
+
+def last_declined(applicant):
+    return applicant["row"]["program" if applicant["row"]["reply"] == "decline" else "declined"]
+
+
 class Intake:
     """A quota is a (program, kind of place), and an outcome is a quota by application number."""
 
-    def __init__(self, source):
+    def __init__(self, source, sheet=()):
         data = json.loads(source)
         self.programs, self.applicants = data["programs"], data["applicants"]
+        rows = {int(row["number"]): row for row in sheet}
+        for applicant in self.applicants:
+            applicant["row"] = rows.get(applicant["number"], BLANK_ROW)
         for program in self.programs:
             reserved = program["reserved"]
             program["reserved"] = {kind: reserved[kind] for kind in data["categories"] if kind in reserved}
@@ -73,7 +99,7 @@ class Intake:
     def textbook_outcome(self):
         """In each round, all who have no offer ask their next quota, which keeps the best that it has seen."""
         untried = {
-            each["number"]: [(program, kind) for program in each["choices"] for kind in self.kinds(each, program)]
+            each["number"]: [(program, kind) for program in open_choices(each) for kind in self.kinds(each, program)]
             for each in self.applicants
         }
         queues, refused = collections.defaultdict(list), list(untried)
@@ -91,9 +117,9 @@ class Intake:
 
 
 def missed(applicant, outcome):
-    """The programs that the applicant would rather have."""
+    """The open choices that the applicant would rather have."""
     program, _ = outcome.get(applicant["number"], (None, None))
-    return list(itertools.takewhile(lambda choice: choice != program, applicant["choices"]))
+    return list(itertools.takewhile(lambda choice: choice != program, open_choices(applicant)))
 
 
 def person(applicant):
@@ -122,7 +148,7 @@ def check_offers(intake, printed):
     for applicant, row in zip(intake.applicants, rows):
         assert row["name"] == applicant["name"], f"someone else's name: {row}"
         if row["program"] or row["place"]:
-            assert row["program"] in applicant["choices"], f"not chosen: {row}"
+            assert row["program"] in open_choices(applicant), f"not an open choice: {row}"
             assert row["place"] in intake.kinds(applicant, row["program"]), f"not eligible: {row}"
             outcome[applicant["number"]] = row["program"], row["place"]
     for (program, kind), held in intake.holders(outcome).items():
@@ -147,6 +173,10 @@ def check_letters(intake, outcome, printed):
                     expected.append(f"    the {kind} cutoff was {standing(*held[-1])}{note}")
                 else:
                     expected.append(f"    there are no {kind} places")
+        if ending := {"withdraw": "Withdrew", "accept": "Accepted"}.get(applicant["row"]["reply"]):
+            expected.append(f"  {ending}")
+        elif last_declined(applicant):
+            expected.append(f"  Declined {choice(applicant, last_declined(applicant))}")
         assert_same_lines(letter.splitlines(), expected)
 
 
@@ -233,13 +263,89 @@ def scrambled(source):
     return json.dumps(data)
 
 
-def check(source):
+def check_next_sheet(intake, printed):
+    """Returns its rows."""
+    assert printed.startswith("number,name,program,place,reply,declined,change\n")
+    rows = list(csv.DictReader(printed.splitlines()))
+    for applicant, row in zip(intake.applicants, rows, strict=True):
+        if held := held_offer(applicant):
+            assert row["program"] in [*above(applicant, held), held], f"an offer was taken back: {row}"
+            change = "" if row["program"] == held else "up"
+        else:
+            change = "new" if row["program"] else ""
+        reply = applicant["row"]["reply"].replace("decline", "")
+        assert (row["reply"], row["declined"], row["change"]) == (reply, last_declined(applicant), change), row
+    assert {row["change"] for row in rows} == {"", "new", "up"}, "this round wouldn't show every change"
+    return rows
+
+
+def prepare_round(data, sheet, rng):
+    """Writes the intake, and the sheet as a spreadsheet might, with nothing in order."""
+    source, columns = json.dumps(data), list(sheet[0])
     Path("intake.json").write_text(source)
-    intake = Intake(source)
-    outcome = check_offers(intake, run("offers", "intake.json"))
+    with open("sheet.csv", "w", encoding="utf-8-sig", newline="") as file:
+        writer = csv.DictWriter(file, rng.sample(columns, len(columns)))
+        writer.writeheader()
+        writer.writerows(rng.sample(sheet, len(sheet)))
+    return Intake(source, sheet)
+
+
+AFTER = ["intake.json", "--after", "sheet.csv"]
+
+# Scripts get a development build, whose runtime reports any long computation on standard error.
+STALL_REPORT = re.compile(
+    r"^A task has held its core .*\n(?:  .*\n|in a task whose parent is at\n)*|^It kept that core for .*\n", re.MULTILINE
+)
+
+
+def check_refusal(intake):
+    outcome = intake.textbook_outcome()
+    losers = [each for each in intake.applicants if held_offer(each) and each["number"] not in outcome]
+    assert len(losers) > 1, "this round wouldn't show the order of the losses"
+    expected = [f"admissions: applicant {each['number']} would lose the offer of {held_offer(each)}" for each in losers]
+    for command in ["offers", "explain"]:
+        result = subprocess.run([os.environ["PROGRAM"], command, *AFTER], capture_output=True, text=True)
+        assert (result.returncode, result.stdout) == (4, "")
+        assert_same_lines(STALL_REPORT.sub("", result.stderr).splitlines(), expected)
+
+
+def check_later_rounds(source, first_offers, count):
+    data, rng = json.loads(source), random.Random(2)
+    sheet = [BLANK_ROW | row for row in csv.DictReader(first_offers.splitlines())]
+    for _ in range(count):
+        for row in sheet:
+            if rng.random() < 0.05:
+                row["reply"] = "withdraw"
+            elif row["program"] and not row["reply"]:
+                row["reply"] = rng.choice(["", "", "accept", "decline"])
+        for program in data["programs"]:
+            program["general"] += rng.choice([0, 0, 3])
+        intake, printed = prepare_round(data, sheet, rng), run("offers", *AFTER)
+        outcome = check_offers(intake, printed)
+        check_letters(intake, outcome, run("explain", *AFTER))
+        sheet = check_next_sheet(intake, printed)
+
+    assert check_offers(prepare_round(data, sheet, rng), run("offers", *AFTER)) == outcome, "fed back untouched"
+
+    # Late applicants, corrected scores and cuts all cost some holders their places.
+    for number, applicant in enumerate(rng.sample(data["applicants"], 100), 10**6):
+        data["applicants"].append(applicant | {"number": number})
+        sheet.append(BLANK_ROW | {"number": number})
+    for applicant in rng.sample(data["applicants"], 100):
+        applicant["scores"] = dict.fromkeys(applicant["scores"], 0)
+    for program in data["programs"][::2]:
+        program["general"] //= 2
+    check_refusal(prepare_round(data, sheet, rng))
+
+
+def check(source, later_rounds):
+    Path("intake.json").write_text(source)
+    intake, offers = Intake(source), run("offers", "intake.json")
+    outcome = check_offers(intake, offers)
     check_letters(intake, outcome, run("explain", "intake.json"))
     check_comparison(intake, outcome, run("compare", "intake.json"))
+    check_later_rounds(source, offers, later_rounds)
 
 
-check(run("invent", "--applicants", "50000", "--programs", "120", "--seed", "7"))
-check(scrambled(run("invent", "--applicants", "5000", "--programs", "40", "--seed", "8")))
+check(run("invent", "--applicants", "50000", "--programs", "120", "--seed", "7"), later_rounds=1)
+check(scrambled(run("invent", "--applicants", "5000", "--programs", "40", "--seed", "8")), later_rounds=4)
