@@ -15,7 +15,7 @@ pub data Application { categories: List<Name>, choices: List<Size> }
 pub type Market {
   pub readonly quotas: List<Quota>,
   pub readonly applications: List<Application>,  // by applicant
-  pub readonly rankings: List<Ranking>,          // by program
+  pub readonly rankings: Frozen<List<Ranking>>,  // by program, and shared with a narrowed market
   program_quotas: List<List<Size>>,
 }
   claim are_consistent(@quotas, @applications, @rankings)
@@ -84,7 +84,7 @@ pub fn Market.of(
   }
 
   program_quotas = group_by_program(quotas, rankings.size)
-  Market { quotas, applications, rankings, program_quotas }
+  Market { quotas, applications, rankings: Frozen.of(rankings), program_quotas }
 }
 
 // The same market, where each applicant wants only some of their choices. The rankings stay whole,
