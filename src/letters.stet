@@ -18,6 +18,7 @@ spec fn is_final(market: Market, applicant: Int, decision: Decision) -> Bool {
 }
 
 pub fn to_everyone(season: Season, round: Round, decisions: [Decision]) -> Text {
+  proved require identical(round.whole, season.market)
   proved require decisions.size == season.intake.applicants.size
   proved require every applicant, decision in decisions {
     is_final(round.market, applicant, decision)
@@ -29,6 +30,7 @@ pub fn to_everyone(season: Season, round: Round, decisions: [Decision]) -> Text 
 }
 
 pub fn to_one(season: Season, round: Round, applicant: Size, decision: Decision) -> Text {
+  proved require identical(round.whole, season.market)
   proved require is_final(round.market, applicant, decision)
 
   var letter =

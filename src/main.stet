@@ -61,6 +61,16 @@ fn load(file: cli.FileOrDash) -> Season {
 }
 
 fn run_round(season: Season, after: cli.File?) -> Round {
+  claim if succeeds { identical(result.whole, season.market) }
+
+  // With no sheet, every choice is open. With one, the replies are those that were decoded.
+  claim if after is none { succeeds and identical(result.market, season.market) }
+  claim if after is not none and succeeds {
+    any sheet_rows.decode returned rows {
+      sheet.are_entries_of(season.intake, rows, result.entries)
+    }
+  }
+
   entries = if after is some(file) {
     sheet.entries(season, sheet_rows.decode(io.read_text(file.path())))
   } else {
@@ -73,6 +83,8 @@ fn run_round(season: Season, after: cli.File?) -> Round {
 }
 
 fn explain(season: Season, round: Round, only: Int?) -> Text {
+  proved require identical(round.whole, season.market)
+
   // Nobody who asks for one applicant's letter gets another's.
   claim before letters.to_one(_, _, addressee, _) {
     only is none or season.intake.applicants.get(addressee)?.number == only

@@ -75,7 +75,7 @@ pub fn Market.of(
   claim if result is some(market) {
     market.quotas == old quotas
       and market.applications == old applications
-      and identical(market.rankings, old rankings)
+      and identical(market.rankings.value, old rankings)
   }
 
   if quotas.any(quota => quota.program >= rankings.size) { return none }
@@ -94,6 +94,9 @@ pub fn Market.narrowed_to(self, take applications: List<Application>) -> Market 
   proved require every applicant, application in applications {
     every program in application.choices { @applications[applicant].choices.has(program) }
   }
+
+  claim result.quotas == @quotas and identical(result.rankings, @rankings)
+  claim result.applications == old applications
 
   Market { ..self, applications }
 }

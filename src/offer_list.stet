@@ -5,6 +5,8 @@ import ./season { Season }
 
 // `has_replies` adds the columns of a later round's sheet.
 pub fn text(season: Season, round: Round, has_replies: Bool) -> Text {
+  proved require identical(round.whole, season.market)
+
   var headings: List<Text> = ["number", "name", "program", "place"]
   if has_replies { headings += ["reply", "declined", "change"] }
 
