@@ -168,6 +168,21 @@ fn find_losses(entries: [Entry], places: [Size?]) -> List<Loss> {
 
 // What the next sheet says of the applicant.
 pub fn Round.next_entry(self, applicant: Size) -> Entry {
+  require applicant < @entries.size
+  spec choices = @whole.applications[applicant].choices
+  claim result.fits(choices)
+
+  // Whoever is placed holds that offer in the next round, and no closed choice opens again.
+  claim if @places[applicant] is some(quota) {
+    result.holds(@whole.quotas[quota].program)
+  } else {
+    result.offer is none
+  }
+
+  claim every program in choices {
+    if result.leaves_open(choices, program) { @entries[applicant].leaves_open(choices, program) }
+  }
+
   @entries[applicant].next(@program_of(applicant))
 }
 
