@@ -29,12 +29,13 @@ The CSV is plain UTF-8, with no byte-order mark. To use it in a spreadsheet, imp
 the application numbers as text. If you just open it, accents may be garbled and long numbers rounded.
 
 The command exits with 0 even if `compare` finds breaches, with 1 if the old module fails or crashes,
-with 2 for wrong input or options, and with 3 if output was lost.
+with 2 for wrong input or options, with 3 if output was lost, and with 4 if a later round would take
+an offer back.
 
 With up to six choices each, a command takes 3 to 6 seconds for 100,000 applicants, and about a
 minute and a few gigabytes for a million. Longer lists cost more, above all in `compare`, which has
 to run the old rounds. If 20,000 applicants each rank 100 programs, `offers` takes about 15 seconds
-and `compare` about 100.
+and `compare` about 100. A later round takes about as long as the first.
 
 ## The input
 It's JSON, as in [examples/small.json](examples/small.json). Numbers are whole, and not negative.
@@ -51,6 +52,33 @@ The order of an object's keys means nothing, and nor does the order of an applic
 A program ranks its applicants by their points, the weighted sum of their scores. A tie goes to the
 lower application number.
 
+## Later rounds
+Add a `reply` column to the CSV that `offers` printed, fill it in, and give it to `offers` or `explain`.
+`offers` then prints the next sheet, with `reply`, `declined` and `change` (`new` or `up`) added.
+
+    tmp/main offers intake.json --after round1.csv > round2.csv
+    tmp/main explain intake.json --after round1.csv   # the letters that go with round2.csv
+
+Print to a new file, since `>` would empty the sheet before it's read.
+
+| Reply | The choices that stay open |
+|-|-|
+| `accept` | the offered program |
+| `decline` | those above the offered program |
+| `withdraw` | none |
+| empty, with an offer | the offered program and those above it |
+| empty, with no offer | those above the `declined` program, or all if there's none |
+
+All places are given out afresh among the open choices, so even someone who accepted may move to
+another kind of place in their program. Ranks and choice numbers stay those of the whole intake.
+
+An offer is held if its reply is `accept` or empty. The intake may change between rounds, but if that
+would leave a holder without a place, the command only lists those holders, on standard error.
+
+The sheet needs the columns `number`, `program` and `reply`, and one row for each applicant, even a
+late one. Keep `declined` too, or programs that were given up open again. Other columns are ignored,
+and the order of rows and columns doesn't matter. Leave any `'` that's in front of a program's name.
+
 ## What's proved
 **The outcome,** for any places, choices and rankings (defined in src/rules.stet and src/optimal.stet):
 - Deferred acceptance ends, without a panic. Nobody gets two places, a place in a program that they
@@ -63,6 +91,19 @@ lower application number.
   then reserved in the order of the `categories` list. Of all the outcomes that keep that order and
   the rules, every applicant gets their best place, and only one outcome does that. One that ignores
   the order can place more people (see NOTES.md).
+
+**Every round** (src/replies.stet, src/round.stet and src/sheet.stet), once the CSV has been decoded:
+- The outcome keeps all of the rules above for the open choices, with the whole intake's places,
+  categories and rankings. With no sheet, every choice is open.
+- Every holder has the program that they were offered or a better one, and nobody is placed outside
+  their open choices.
+- A round is refused exactly when that outcome leaves a holder without a place. Just those holders are
+  listed, once each and in the intake's order.
+- The rows are accepted exactly when there's one for each applicant and no other, they name only that
+  applicant's choices, any offer is above any `declined` program, and only offers are accepted or
+  declined. The round goes by each applicant's own row.
+- Up to where it's put into words, the next sheet gives just those who were placed a held offer, of
+  that program, and opens no choice that was closed.
 
 **What it's worked out from** (src/faithful.stet), once the JSON has been decoded:
 - An intake is accepted exactly when no program, application number or choice is repeated, the
@@ -77,7 +118,7 @@ lower application number.
 **The reports,** up to where they're put into words:
 - `offers`, `explain` and `compare` all work from the outcome above, and `--applicant` picks the
   decision of the applicant who has that number.
-- For each program that an applicant would rather have, one true reason is found for each kind of
+- For each open choice that an applicant would rather have, one true reason is found for each kind of
   place that they're eligible for. A cutoff is the rank of the lowest-ranked holder of such a place.
 - The check of an outcome, old or new, passes exactly when nobody has several places, has one that
   they aren't eligible for or was passed over, and no capacity is exceeded. It lists each such breach
@@ -87,15 +128,19 @@ lower application number.
   none now is there, as worse off.
 
 **Checked on every run:** that the input is consistent, that Python ranks exactly those who applied
-to each program, once each, and that its enrollments name applicants and places that exist.
+to each program, once each, that its enrollments name applicants and places that exist, and that no
+holder is left without a place.
 
 **Only tested:**
 - The Python module and src/old_module.py, which calls it, including the points and the order that
   they give. So is that a good answer from Python is never refused, and that the old rounds get the
   reserved places in the list's order.
-- Decoding the file, and inventing applicants.
+- Decoding the intake's JSON and the sheet's CSV, and inventing applicants.
 - Putting results into words: names, points, the CSV's rows, the table's columns, which complaints
-  are printed, and the totals on the "Differences" line.
+  are printed, and the totals on the "Differences" line. So are the next sheet's `reply`, `declined`
+  and `change`, and a letter's last line.
+- That withdrawals, first replies and added places never get a round refused, and that a sheet that's
+  fed back untouched gives the same places.
 - That nothing panics outside deferred acceptance, and that a crash in Python is reported as one.
 - That the outcome doesn't depend on the order of applicants or programs in the file, and can't be
   improved by misstating one's choices.
@@ -104,3 +149,4 @@ to each program, once each, and that its enrollments name applicants and places 
 test/end_to_end.py works out every line of `offers`, `explain` and `compare` for itself, and compares
 them with the built program's. It does that for 50,000 invented applicants, and for 5,000 with many
 ties, shuffled application numbers and categories, and programs that have no places of some kinds.
+It takes the first through one later round and the second through four, and each through a refusal.
