@@ -1,7 +1,9 @@
 # Notes
 
 ## Open questions
-None.
+- Should the old rounds in `compare` obey minimums? The old module knows nothing of them, and rule 7
+  keeps its outcome unchanged. So for now `compare` judges both outcomes by the minimums, and reports
+  each old place below one as given to the ineligible.
 
 ## Rules that must always hold
 1. Nobody gets two places.
@@ -10,7 +12,7 @@ None.
 3. No program gives out more places of any kind than it has.
 4. Nobody is wrongly passed over: no applicant prefers a program where a place that they're eligible
    for is empty, or is held by someone ranked lower.
-5. Every rejection is explained by a true cutoff, which the applicant really missed.
+5. Every rejection is explained by a true cutoff or minimum, which the applicant really missed.
 6. The check of an outcome reports every breach of rules 1 to 4, and nothing else.
 7. The rankings are the old module's, unchanged, and so is the old outcome that's checked. The places,
    categories and choices are the intake's.
@@ -24,6 +26,10 @@ None.
 13. Nobody is placed outside their open choices.
 14. In a later round, rules 1 to 5 and 8 hold with each applicant wanting only their open choices, in
     the intake's order. The rankings stay those of the whole intake.
+15. Someone with fewer points than a program's minimum is eligible for none of its places, and `offers`
+    and `explain` never place them there, in any round. They still count in its ranks.
+16. A letter gives the minimum as its reason only if the applicant really missed it.
+17. A program with no minimum, or one of 0, rules nobody out by their points.
 
 ## Other rules
 - A reserved place that no eligible applicant wants stays empty, even while others are turned away.
@@ -37,7 +43,10 @@ None.
 - `compare` goes by each applicant's best old place, even one that broke a rule. A program that they
   didn't choose counts as below those that they did, and above no place. Someone who only loses extra
   places is "left with their best place", a total that's printed only if it isn't 0.
-- All of a program's places use the same ranking, and there's no minimum score.
+- All of a program's places use the same ranking and the same minimum.
+- Like any number in the intake, a minimum can't be `null` or above 9,223,372,036,854,775,807.
+- A held offer is no exception to a minimum. If a new minimum or a corrected score puts a holder below
+  it, the round is refused, unless they move up to a better choice.
 - An explanation covers only the open choices above the applicant's place, and names nobody else.
 - A whole file is refused for an unknown field, program or category, a repeated program, application
   number or choice, a missing score that a chosen program weighs, a category called "general", or a
