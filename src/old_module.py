@@ -26,7 +26,7 @@ def rank(intake):
     programs, applicants = as_dictionaries(intake)
     rankings = admissions.rank(programs, applicants)
     return [
-        [Ranked(each["number"], str(admissions.points(program, each))) for each in rankings[program["name"]]]
+        [Ranked(each["number"], admissions.points(program, each)) for each in rankings[program["name"]]]
         for program in programs
     ]
 

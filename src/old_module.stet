@@ -1,9 +1,10 @@
 // Calls the old Python module, legacy/admissions.py. old_module.py answers the port.
+import big
 import glue
 import ./intake { Intake }
 
-// Points are only ever shown, and Python's integers have no limit, so they cross as text.
-pub data Ranked { number: Int, points: Text }
+// Python's integers have no limit, and a weighted sum may not fit in an Int.
+pub data Ranked { number: Int, points: big.Integer }
 
 // A general place has no category.
 pub data Enrollment { number: Int, program: Text, category: Text? }

@@ -1,3 +1,4 @@
+import big
 import glue
 import ./old_module { Enrollment }
 import ./samples { small_season }
@@ -5,7 +6,7 @@ import ./samples { small_season }
 test "the real Python module ranks the small example" {
   season = small_season()
   expect season.market.rankings.map(each => each.order) == [[0], [0, 1, 2, 3, 4], [1, 2, 4]]
-  expect season.ranked[1].map(each => each.points) == ["185", "165", "145", "125", "125"]
+  expect season.ranked[1].map(each => each.points.to_int()) == [185, 165, 145, 125, 125]
   expect season.market.quotas[2] == Quota { program: 1, category: "rural", places: 1 }
   expect season.market.applications[4] == Application { categories: ["rural"], choices: [1, 2] }
 }
@@ -13,7 +14,7 @@ test "the real Python module ranks the small example" {
 fn season_ranked_as(numbers: List<List<Int>>) -> Season {
   OldModule.rank.answer_next(:ok(numbers.map(order => order.map(number => Ranked {
     number,
-    points: "0",
+    points: big.Integer.from_int(0),
   }))))
 
   small_season()

@@ -34,7 +34,7 @@ fn ranking(season: Season, quota: Size) -> [Ranked] {
 // A rank in the quota's program, with the points that earned it.
 fn standing(season: Season, quota: Size, rank: Size) -> Text {
   entry = ranking(season, quota).get(rank) else return "someone who didn't apply"
-  unit = if entry.points == "1" { "point" } else { "points" }
+  unit = if entry.points.to_int() == 1 { "point" } else { "points" }
   "rank {rank + 1} with {entry.points} {unit}"
 }
 
