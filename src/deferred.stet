@@ -22,11 +22,12 @@ pub fn admit(market: Market) -> List<Admission> {
   claim never panics
 
   // The worst harm, in words of its own: nobody is left with nothing if a program that they chose
-  // has more general places than it has applicants ahead of them.
+  // has more general places than it has applicants ahead of them, unless they miss its minimum.
   claim every applicant, application in market.applications {
     every quota in market.quotas {
       if quota.category is none
           and application.choices.has(quota.program)
+          and not market.rankings[quota.program].below_minimum.has(applicant)
           and market.rankings[quota.program].position(applicant) < quota.places {
         result.any(held => held.applicant == applicant)
       }

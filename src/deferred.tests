@@ -55,6 +55,7 @@ fn textbook_places(market: Market) -> List<Size?> {
 fn best_left(market: Market, applicant: Int, refused: Set<(Int, Int)>) -> Size? {
   application = market.applications[applicant]
   for program in application.choices {
+    if market.rankings[program].below_minimum.has(applicant) { continue }
     for at, quota in market.quotas {
       if quota.category is some(category) and not application.categories.has(category) { continue }
       if quota.program == program and not refused.has((applicant, at)) { return at }
@@ -66,6 +67,11 @@ fn best_left(market: Market, applicant: Int, refused: Set<(Int, Int)>) -> Size? 
 
 test "it agrees with the textbook" (world: World) {
   market = world.market()
+  expect places(market) == textbook_places(market)
+}
+
+test "it agrees with the textbook when there are minimums" (world: World, minimums: [u8; 3]) {
+  market = world.market(minimums)
   expect places(market) == textbook_places(market)
 }
 
@@ -115,4 +121,19 @@ test "someone in two categories takes the first that the program lists, though t
   }
 
   expect places(world.market()) == [1, none]
+}
+
+test "someone below a minimum leaves its places empty, and goes on to their next choice" {
+  person = Person { is_rural: true, is_veteran: false, choices: [0, 1], points: [5; 3] }
+  world = World {
+    programs: [Places { general: 2, rural: 1, veteran: 0 }; 3],
+    people: [person, Person { ..person, points: [4; 3] }],
+  }
+
+  market = world.market(minimums: [5, 4, 0])
+  expect places(market) == [0, 3]
+  expect market.rank_of(1, 0) == 1
+  expect Audit.of(market, admit(market)).is_clean()
+  expect Audit.of(market, admit(world.market())).ineligible
+    == [Admission { applicant: 1, quota: 0 }]
 }

@@ -135,7 +135,7 @@ fn group_by_program(quotas: [Quota], programs: Size) -> List<List<Size>> {
 }
 
 // The applicant chose the quota's program, and is in its category if it has one.
-pub spec fn Market.is_eligible(self, applicant: Int, quota: Int) -> Bool {
+pub spec fn Market.asks_for(self, applicant: Int, quota: Int) -> Bool {
   0 <= applicant < @applications.size
     and 0 <= quota < @quotas.size
     and @applications[applicant].choices.has(@quotas[quota].program)
@@ -144,12 +144,25 @@ pub spec fn Market.is_eligible(self, applicant: Int, quota: Int) -> Bool {
     }
 }
 
+// The applicant asks for the quota, and has reached its program's minimum.
+pub spec fn Market.is_eligible(self, applicant: Int, quota: Int) -> Bool {
+  @asks_for(applicant, quota) and not @rankings[@quotas[quota].program].below_minimum.has(applicant)
+}
+
+pub fn Market.misses_minimum(self, applicant: Size, quota: Size) -> Bool {
+  require quota < @quotas.size
+
+  @rankings[@quotas[quota].program].below_minimum.has(applicant)
+}
+
 pub fn Market.may_take(self, applicant: Size, quota: Size) -> Bool {
   require applicant < @applications.size, quota < @quotas.size
   claim result == @is_eligible(applicant, quota)
 
   application = @applications[applicant]
-  application.choices.has(@quotas[quota].program) and @quotas[quota].is_open_to(application)
+  application.choices.has(@quotas[quota].program)
+    and @quotas[quota].is_open_to(application)
+    and not @misses_minimum(applicant, quota)
 }
 
 // Where the quota's program is among the applicant's choices. 0 is the first choice.
@@ -204,7 +217,9 @@ pub fn Market.options(self, applicant: Size) -> List<Size> {
       @is_eligible(applicant, quota) and @preference(applicant, quota) < at
     }
 
-    open = @program_quotas[program].filter(quota => @quotas[quota].is_open_to(application))
+    open = @program_quotas[program].filter(
+      quota => @quotas[quota].is_open_to(application) and not @misses_minimum(applicant, quota)
+    )
     options += open
   }
 

@@ -1,14 +1,20 @@
 // One program's order of merit. An applicant is a position in the intake, and rank 0 is the best.
 
-pub type Ranking { pub readonly order: List<Size>, ranks: Map<Size, Size> }
+pub type Ranking {
+  pub readonly order: List<Size>,
+  pub readonly below_minimum: Set<Size>,  // those with too few points, who still keep their ranks
+  ranks: Map<Size, Size>,
+}
   // The index agrees with the order, so nobody is ranked twice.
   claim every rank, applicant in @order { @ranks.get(applicant) == rank }
   claim every applicant, rank in @ranks { @order.get(rank) == applicant }
 
 // Returns none if someone is ranked twice.
-pub fn Ranking.of(take order: List<Size>) -> Ranking? {
+pub fn Ranking.of(take order: List<Size>, take below_minimum: Set<Size> = Set()) -> Ranking? {
   claim (result is not none) == (old order).all_distinct(applicant => applicant)
-  claim if result is some(ranking) { ranking.order == old order }
+  claim if result is some(ranking) {
+    ranking.order == old order and identical(ranking.below_minimum, old below_minimum)
+  }
 
   var ranks = Map<Size, Size>()
   for rank, applicant in order {
@@ -18,7 +24,7 @@ pub fn Ranking.of(take order: List<Size>) -> Ranking? {
     ranks[applicant] = rank
   }
 
-  Ranking { order, ranks }
+  Ranking { order, below_minimum, ranks }
 }
 
 pub fn Ranking.has(self, applicant: Size) -> Bool {

@@ -14,7 +14,7 @@ pub data Places { general: UpToTwo, rural: UpToTwo, veteran: UpToTwo }
 pub data Person { is_rural: Bool, is_veteran: Bool, choices: List<UpToTwo>, points: [u8; 3] }
 pub data World { programs: [Places; 3], people: List<Person> }
 
-pub fn World.market(self) -> Market {
+pub fn World.market(self, minimums: [u8; 3] = [0; 3]) -> Market {
   var quotas = List<Quota>(), rankings = List<Ranking>()
   for program, places in @programs {
     quotas.push(Quota { program, category: none, places: places.general })
@@ -27,7 +27,8 @@ pub fn World.market(self) -> Market {
     }
 
     order.sort_by(at => -Int(@people[at].points[program]))
-    rankings.push(Ranking.of(order) else panic("nobody is listed twice"))
+    below_minimum = Set.of(order.filter(at => @people[at].points[program] < minimums[program]))
+    rankings.push(Ranking.of(order, below_minimum) else panic("nobody is listed twice"))
   }
 
   applications = @people.map(person => person.application())
