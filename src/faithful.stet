@@ -110,3 +110,18 @@ pub spec fn is_order_of(intake: Intake, entries: [Ranked], order: [Size]) -> Boo
   order.size == entries.size
     and every rank, applicant in order { has_number(intake, applicant, entries[rank].number) }
 }
+
+// The points that the old module gave the applicant are fewer than the program's minimum.
+pub spec fn falls_short(
+  intake: Intake,
+  ranked: [List<Ranked>],
+  applicant: Size,
+  program: Size,
+) -> Bool {
+  program < ranked.size
+    and program < intake.programs.size
+    and intake.programs[program].minimum is some(minimum)
+    and any entry in ranked[program] {
+      has_number(intake, applicant, entry.number) and entry.points.value() < minimum
+    }
+}

@@ -17,6 +17,7 @@ pub data Program {
   weights: Map<Name, Whole>,           // by subject
   general: Whole,                      // the number of general places
   reserved: Map<Name, Whole> = Map(),  // the number of places for each category
+  minimum: Whole? = none,              // the fewest points that any of its places may go to
 }
 
 pub data Applicant {
@@ -34,7 +35,7 @@ pub data Intake {
   applicants: List<Applicant>,
 }
 
-Program is Json
+Program is Json { null_is_none = false }
 Applicant is Json
 Intake is Json
 

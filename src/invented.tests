@@ -18,6 +18,8 @@ test "an invented intake is valid, and reads back the same" (
   expect parse(made.to_json()) == made
 }
 
+expect not invent(20, 3, 1).to_json().contains("minimum")
+
 test "the seed decides the intake" {
   expect invent(20, 3, 1) == invent(20, 3, 1)
   expect invent(20, 3, 1) != invent(20, 3, 2)

@@ -653,3 +653,132 @@ test "awkward names and the largest number survive from sheet to sheet" with sce
     )
   })
 }
+
+// The small example, with these programs' minimums, which are given as JSON.
+fn small_with_minimums(minimums: [(Str, Str)]) -> Text {
+  var input = small.utf8_lossy()
+  for (program, minimum) in minimums {
+    name = "\"name\": \"{program}\""
+    input = input.replace(name, "{name}, \"minimum\": {minimum}")
+  }
+
+  input
+}
+
+test "a minimum has to be a whole number, 0 or more" with scenarios {
+  command = each("offers", "explain", "compare")
+  input = small_with_minimums([("Nursing", each("-1", "60.5", `"130"`, "null", "true"))])
+  with_tool(() => {
+    result = run_command("{command} -", input: input)
+    expect result.exit_code == 2 and result.stdout == ""
+    expect result.stderr.contains("programs[1].minimum")
+  })
+}
+
+test "exactly the minimum is enough, and one point fewer leaves the place empty" with scenarios {
+  (minimum, devs_place) = each(("125", "Nursing,rural"), ("126", ","))
+  expected = """
+    number,name,program,place
+    1,Ana,Medicine,general
+    2,Ben,Nursing,general
+    3,Cleo,History,general
+    4,Dev,{devs_place}
+    5,Eli,,
+    """
+  with_tool(() => {
+    expect run_command("offers -", input: small_with_minimums([("Nursing", minimum)]))
+      == printed(expected)
+  })
+}
+
+test "minimums that everyone reaches change nothing" with scenarios {
+  command = each("offers", "explain", "compare")
+  input = small_with_minimums([("Medicine", "0"), ("Nursing", "125"), ("History", "60")])
+  with_tool(() => {
+    expect run_command("{command} -", input: input) == run_command("{command} small.json")
+  })
+}
+
+const ben_withdraws =
+  "number,program,reply\n1,Medicine,accept\n2,Nursing,withdraw\n3,History,\n4,,\n5,,"
+
+test "a later round keeps to the minimums" with scenarios {
+  input = small_with_minimums([("Nursing", "145"), ("History", "60")])
+  expected = """
+    number,name,program,place,reply,declined,change
+    1,Ana,Medicine,general,accept,,
+    2,Ben,,,withdraw,,
+    3,Cleo,Nursing,general,,,up
+    4,Dev,,,,,
+    5,Eli,History,general,,,new
+    """
+  with_tool(() => {
+    expect run_after("offers", input, ben_withdraws) == printed(expected)
+  })
+}
+
+test "a round is refused if a holder misses a new minimum, unless they move up" with scenarios {
+  command = each("offers", "explain")
+  input = small_with_minimums([("History", "71")])
+  cleo_accepts = ben_withdraws.replace("History,", "History,accept")
+  with_tool(() => {
+    expect run_after(command, input, cleo_accepts) == offers_lost([(3, "History")])
+    expect run_after("offers", input, ben_withdraws).stdout.contains("3,Cleo,Nursing,general,,,up")
+  })
+}
+
+test "a place that's left empty by a minimum passes nobody over" with scenarios {
+  var ana_and_ben_only = intake.parse(small_with_minimums([("Nursing", "166")]))
+  ana_and_ben_only.applicants.truncate(2)
+  expected = """
+                                        Old rounds  Deferred acceptance
+    Applicants with a place                      2                    2
+    Applicants with their first choice           1                    1
+    Applicants with no place                     0                    0
+    Applicants with several places               0                    0
+    Places given to the ineligible               0                    0
+    Capacities exceeded                          0                    0
+    Applicants wrongly passed over               0                    0
+
+    Old rounds: every rule is kept
+
+    Deferred acceptance: every rule is kept
+
+    Differences: none
+    """
+  with_tool(() => {
+    expect run_command("compare -", input: ana_and_ben_only.to_json()) == printed(expected)
+  })
+}
+
+test "the old rounds ignore minimums, and compare reports each place below one" with scenarios {
+  expected = """
+                                        Old rounds  Deferred acceptance
+    Applicants with a place                      4                    3
+    Applicants with their first choice           3                    2
+    Applicants with no place                     1                    2
+    Applicants with several places               0                    0
+    Places given to the ineligible               1                    0
+    Capacities exceeded                          0                    0
+    Applicants wrongly passed over               1                    0
+
+    Old rounds: the rules are broken
+      Dev (no. 4) isn't eligible for Nursing (choice 1), rural place
+      Ben (no. 2) was passed over for Nursing (choice 1), at rank 2 with 165 points:
+        the last general place went to rank 3 with 145 points
+
+    Deferred acceptance: every rule is kept
+
+    Differences: 1 better off, 2 worse off, 0 moved within a program
+      Ben (no. 2) is better off:
+        History (choice 2), general place -> Nursing (choice 1), general place
+      Cleo (no. 3) is worse off:
+        Nursing (choice 1), general place -> History (choice 2), general place
+      Dev (no. 4) is worse off:
+        Nursing (choice 1), rural place -> no place
+    """
+  with_tool(() => {
+    expect run_command("compare -", input: small_with_minimums([("Nursing", "130")]))
+      == printed(expected)
+  })
+}

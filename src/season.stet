@@ -1,10 +1,12 @@
 // An intake together with the old module's rankings. This is where names and application numbers
 // become the market's positions, and where Python's answers are checked on their way in.
+import big
 import tasks
 import ./faithful {
-  are_applications_of, are_places_in, are_positions_in, are_quotas_of, are_rankings_of, has_number,
+  are_applications_of, are_places_in, are_positions_in, are_quotas_of, are_rankings_of, falls_short,
+  has_number,
 }
-import ./intake { Intake, Name, Program, general }
+import ./intake { Intake, Name, Program, Whole, general }
 import ./market { Application, Market, Quota, ranks_only_applicants }
 import ./old_module { Enrollment, OldModule, Ranked }
 import ./ranking { Ranking }
@@ -21,6 +23,11 @@ pub type Season {
   claim are_applications_of(@intake, @market.applications)
   claim are_rankings_of(@intake, @ranked, @market.rankings)
   claim ranks_only_applicants(@market.rankings, @market.applications)
+  claim every program, ranking in @market.rankings {
+    every applicant: Size {
+      ranking.below_minimum.has(applicant) == falls_short(@intake, @ranked, applicant, program)
+    }
+  }
 
   // Places are only given out from a Season, so never while a program ignores every score.
   claim every program in @intake.programs {
@@ -52,8 +59,15 @@ pub fn Season.of(take intake: Intake) -> Season {
     :timed_out | :canceled | :malformed => fail OldModuleError { message: "gave no answer" }
   }
 
+  if ranked.size != intake.programs.size {
+    fail OldModuleError { message: "didn't give one ranking for each program" }
+  }
+
   applicants = positions_by_number(intake)
-  rankings = ranked.map(entries => read_ranking(applicants, entries))
+  rankings = List.filled_by(
+    ranked.size,
+    at => read_ranking(applicants, ranked[at], intake.programs[at].minimum),
+  )
   market = Market.of(quotas(intake), applications(intake), rankings)
     else fail OldModuleError { message: "didn't rank exactly those who applied" }
   Season { intake, market, ranked, applicants }
@@ -193,14 +207,34 @@ fn applications(intake: Intake) -> List<Application> {
   })
 }
 
-fn read_ranking(positions: Map<Int, Size>, entries: [Ranked]) -> Ranking {
+fn read_ranking(positions: Map<Int, Size>, entries: [Ranked], minimum: Whole?) -> Ranking {
   claim if succeeds {
     result.order.size == entries.size
       and every rank, applicant in result.order { positions.get(entries[rank].number) == applicant }
   }
 
   order = entries.map(entry => find_applicant(positions, entry.number))
-  Ranking.of(order) else fail OldModuleError { message: "ranked someone twice" }
+  Ranking.of(order, find_below_minimum(order, entries, minimum))
+    else fail OldModuleError { message: "ranked someone twice" }
+}
+
+// Looks at everyone's points, since nothing checks that the old module's order follows them.
+fn find_below_minimum(order: [Size], entries: [Ranked], minimum: Whole?) -> Set<Size> {
+  proved require order.size == entries.size
+  claim every applicant: Size {
+    result.has(applicant)
+      == (minimum is some(least) and any rank, entry in entries {
+        order[rank] == applicant and entry.points.value() < least
+      })
+  }
+
+  needed = big.Integer.from_int(minimum else return Set())
+  var below = Set<Size>()
+  for rank, entry in entries {
+    if entry.points.compare(needed) < 0 { below.add(order[rank]) }
+  }
+
+  below
 }
 
 fn positions_by_number(intake: Intake) -> Map<Int, Size> {

@@ -39,6 +39,13 @@ test "rankings that don't fit the intake are refused" {
   }
 }
 
+test "there has to be one ranking for each program" {
+  orders: List<List<Int>> = [[1], [1, 2, 3, 4, 5], [2, 3, 5], []]
+  expect season_ranked_as(orders[..each(2, 4)]) fails OldModuleError {
+    message: "didn't give one ranking for each program",
+  }
+}
+
 test "a failure in Python is passed on" {
   OldModule.rank.answer_next(:failed(glue.LibraryError { message: "KeyError" }))
   expect small_season() fails OldModuleError { message: "failed: KeyError" }
