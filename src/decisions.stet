@@ -1,17 +1,20 @@
 // What an outcome means for each applicant: what they got, and why they got nothing better.
 import ./cutoffs { Cutoff, are_cutoffs, find_cutoffs, is_cutoff }
 import ./market { Market }
-import ./rules { Admission, has_complaint, is_outcome, is_rejected, places_filled, places_held }
+import ./rules {
+  Admission, has_complaint, is_outcome, places_filled, places_held, would_rather_have,
+}
 
 pub type Reason =
+  | below_minimum
   | no_places
   | below_cutoff(cutoff: Size)
   | place_left_empty
   | passed_over(cutoff: Size)
 
 pub table is_justified_complaint(reason: Reason) -> Bool {
-  :no_places or :below_cutoff(_)       => false
-  :place_left_empty or :passed_over(_) => true
+  :below_minimum or :no_places or :below_cutoff(_) => false
+  :place_left_empty or :passed_over(_)             => true
 }
 
 pub data Rejection { quota: Size, reason: Reason }
@@ -34,13 +37,17 @@ pub spec fn is_true_of(
   require is_outcome(market, outcome)
 
   quota = rejection.quota
-  if not is_rejected(market, outcome, applicant, quota) { return false }
+  if not would_rather_have(market, outcome, applicant, quota) { return false }
   if is_justified_complaint(rejection.reason) != has_complaint(market, outcome, applicant, quota) {
     return false
   }
 
+  // Someone who missed the minimum is given no other reason, and nobody else is given that one.
+  if not market.is_eligible(applicant, quota) { return rejection.reason == :below_minimum }
+
   rank = market.rank(applicant, quota)
   match rejection.reason {
+    :below_minimum => false
     :no_places => market.quotas[quota].places == 0
     :below_cutoff(cutoff) => is_cutoff(market, outcome, quota, cutoff) and cutoff < rank
     :place_left_empty => places_filled(outcome, quota) < market.quotas[quota].places
@@ -64,7 +71,7 @@ pub spec fn explains(
       }
     })
     and every quota in 0..market.quotas.size {
-      if is_rejected(market, outcome, applicant, quota) {
+      if would_rather_have(market, outcome, applicant, quota) {
         any rejection in rejections { rejection.quota == quota }
       }
     }
@@ -126,11 +133,11 @@ fn rejections(
     any held in outcome { held.applicant == applicant and held.quota == place }
   }
 
-  preferred = market.options(applicant)
+  preferred = market.requests(applicant)
     .filter(quota => places.all(place => market.prefers(applicant, quota, place)))
-  prove every quota in preferred { is_rejected(market, outcome, applicant, quota) }
+  prove every quota in preferred { would_rather_have(market, outcome, applicant, quota) }
   prove every quota in 0..market.quotas.size {
-    if is_rejected(market, outcome, applicant, quota) { preferred.has(quota) }
+    if would_rather_have(market, outcome, applicant, quota) { preferred.has(quota) }
   }
 
   preferred.map(quota => reject(market, outcome, cutoffs, applicant, quota))
@@ -144,9 +151,10 @@ fn reject(
   quota: Size,
 ) -> Rejection {
   proved require is_outcome(market, outcome) and are_cutoffs(market, outcome, cutoffs)
-  proved require is_rejected(market, outcome, applicant, quota)
+  proved require would_rather_have(market, outcome, applicant, quota)
   claim result.quota == quota and is_true_of(market, outcome, applicant, result)
 
+  if market.misses_minimum(applicant, quota) { return Rejection { quota, reason: :below_minimum } }
   Rejection {
     quota,
     reason: reason(market.quotas[quota].places, cutoffs[quota], market.rank_of(applicant, quota)),

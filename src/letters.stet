@@ -41,6 +41,7 @@ pub fn to_one(season: Season, round: Round, applicant: Size, decision: Decision)
     letter.add("  Not admitted to {wording.attempt(season, applicant, rejections[0].quota)}:\n")
     for rejection in rejections {
       letter.add("    {wording.reason(season, applicant, rejection)}\n")
+      if rejection.reason == :below_minimum { break }  // It's the same for every kind of place.
     }
   }
 

@@ -782,3 +782,105 @@ test "the old rounds ignore minimums, and compare reports each place below one" 
       == printed(expected)
   })
 }
+
+test "a letter gives one line for a missed minimum, and none for one that's reached"
+    with scenarios {
+  input = small_with_minimums([("Medicine", "0"), ("Nursing", "145")])
+  expected = """
+    Ana (no. 1): Medicine (choice 1), general place
+
+    Ben (no. 2): Nursing (choice 1), general place
+
+    Cleo (no. 3): History (choice 2), general place
+      Not admitted to Nursing (choice 1), at rank 3 with 145 points:
+        the general cutoff was rank 2 with 165 points
+
+    Dev (no. 4): no place
+      Not admitted to Nursing (choice 1), at rank 4 with 125 points:
+        the minimum was 145 points
+
+    Eli (no. 5): no place
+      Not admitted to Nursing (choice 1), at rank 5 with 125 points:
+        the minimum was 145 points
+      Not admitted to History (choice 2), at rank 3 with 60 points:
+        the general cutoff was rank 2 with 70 points
+    """
+  with_tool(() => {
+    expect run_command("explain -", input: input) == printed(expected)
+  })
+}
+
+test "a minimum is in the program's own points, and may be 1 point" with scenarios {
+  input = concat([
+    `{"categories": ["rural"], "programs": [{"name": "Medicine", "weights": {"science": 1},`,
+    `"general": 0, "reserved": {"rural": 2}, "minimum": 1},`,
+    `{"name": "History", "weights": {"essay": 2}, "general": 1, "minimum": 100}], "applicants": [`,
+    `{"number": 1, "name": "Ana", "scores": {"science": 0, "essay": 60}, RURAL, CHOICES},`,
+    `{"number": 2, "name": "Ben", "scores": {"science": 1, "essay": 10}, RURAL, CHOICES},`,
+    `{"number": 3, "name": "Cleo", "scores": {"science": 5, "essay": 50}, CHOICES}]}`,
+  ])
+    .replace("RURAL", `"categories": ["rural"]`)
+    .replace("CHOICES", `"choices": ["Medicine", "History"]`)
+  expected = """
+    Ana (no. 1): History (choice 2), general place
+      Not admitted to Medicine (choice 1), at rank 3 with 0 points:
+        the minimum was 1 point
+
+    Ben (no. 2): Medicine (choice 1), rural place
+
+    Cleo (no. 3): no place
+      Not admitted to Medicine (choice 1), at rank 1 with 5 points:
+        there are no general places
+      Not admitted to History (choice 2), at rank 2 with 100 points:
+        the general cutoff was rank 1 with 120 points
+    """
+  with_tool(() => {
+    expect run_command("explain -", input: input) == printed(expected)
+  })
+}
+
+test "a later round's letters give the minimum, though its places are empty" with scenarios {
+  input = small_with_minimums([("Nursing", "150")])
+  expected = """
+    Ana (no. 1): Medicine (choice 1), general place
+      Accepted
+
+    Ben (no. 2): no place
+      Withdrew
+
+    Cleo (no. 3): History (choice 2), general place
+      Not admitted to Nursing (choice 1), at rank 3 with 145 points:
+        the minimum was 150 points
+
+    Dev (no. 4): no place
+      Not admitted to Nursing (choice 1), at rank 4 with 125 points:
+        the minimum was 150 points
+
+    Eli (no. 5): no place
+      Not admitted to Nursing (choice 1), at rank 5 with 125 points:
+        the minimum was 150 points
+      Not admitted to History (choice 2), at rank 3 with 60 points:
+        the general cutoff was rank 2 with 70 points
+    """
+  with_tool(() => {
+    expect run_after("explain", input, ben_withdraws) == printed(expected)
+  })
+}
+
+test "the largest minimum is exact, and is the reason even where there are no places"
+    with scenarios {
+  input = concat([
+    `{"programs": [{"name": "Law", "weights": {"y": 1}, "general": 0, "minimum": MAX},`,
+    `{"name": "Art", "weights": {"x": MAX}, "general": 1, "minimum": MAX}], "applicants": [`,
+    `{"number": 1, "name": "Al", "scores": {"x": MAX, "y": 9223372036854775806},`,
+    `"choices": ["Law", "Art"]}]}`,
+  ]).replace("MAX", "{Int.max_value()}")
+  expected = """
+    Al (no. 1): Art (choice 2), general place
+      Not admitted to Law (choice 1), at rank 1 with 9223372036854775806 points:
+        the minimum was 9223372036854775807 points
+    """
+  with_tool(() => {
+    expect run_command("explain -", input: input) == printed(expected)
+  })
+}

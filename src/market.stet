@@ -210,20 +210,28 @@ pub fn Market.options(self, applicant: Size) -> List<Size> {
   require applicant < @applications.size
   claim @are_options(applicant, result)
 
+  var options = @requests(applicant)
+  options.retain(quota => not @misses_minimum(applicant, quota))
+  options
+}
+
+// The options that an applicant would have if there were no minimums.
+pub fn Market.requests(self, applicant: Size) -> List<Size> {
+  require applicant < @applications.size
+  claim @are_requests(applicant, result)
+
   application = @applications[applicant]
-  var options = List<Size>()
+  var requests = List<Size>()
   for at, program in application.choices {
-    invariant every quota in options {
-      @is_eligible(applicant, quota) and @preference(applicant, quota) < at
+    invariant every quota in requests {
+      @asks_for(applicant, quota) and @preference(applicant, quota) < at
     }
 
-    open = @program_quotas[program].filter(
-      quota => @quotas[quota].is_open_to(application) and not @misses_minimum(applicant, quota)
-    )
-    options += open
+    open = @program_quotas[program].filter(quota => @quotas[quota].is_open_to(application))
+    requests += open
   }
 
-  options
+  requests
 }
 
 fn Quota.is_open_to(self, application: Application) -> Bool {
@@ -238,8 +246,16 @@ pub spec fn Market.are_options(self, applicant: Int, options: [Size]) -> Bool {
     and @are_in_order(applicant, options)
 }
 
+pub spec fn Market.are_requests(self, applicant: Int, requests: [Size]) -> Bool {
+  (every quota in requests { @asks_for(applicant, quota) })
+    and (every quota in 0..@quotas.size {
+      if @asks_for(applicant, quota) { requests.has(quota) }
+    })
+    and @are_in_order(applicant, requests)
+}
+
 pub spec fn Market.are_in_order(self, applicant: Int, options: [Size]) -> Bool {
-  require every quota in options { @is_eligible(applicant, quota) }
+  require every quota in options { @asks_for(applicant, quota) }
 
   every later in 0..options.size {
     every earlier in 0..later { @tries_before(applicant, options[earlier], options[later]) }

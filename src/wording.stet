@@ -1,4 +1,5 @@
 // Phrases for reports. People count ranks and choices from 1.
+import big
 import ./decisions { Rejection }
 import ./old_module { Ranked }
 import ./round { Loss }
@@ -31,11 +32,14 @@ fn ranking(season: Season, quota: Size) -> [Ranked] {
   season.ranked[season.market.quotas[quota].program]
 }
 
+fn points(count: big.Integer) -> Text {
+  if count.to_int() == 1 { "1 point" } else { "{count} points" }
+}
+
 // A rank in the quota's program, with the points that earned it.
 fn standing(season: Season, quota: Size, rank: Size) -> Text {
   entry = ranking(season, quota).get(rank) else return "someone who didn't apply"
-  unit = if entry.points.to_int() == 1 { "point" } else { "points" }
-  "rank {rank + 1} with {entry.points} {unit}"
+  "rank {rank + 1} with {points(entry.points)}"
 }
 
 // The quota's program, and where the applicant stands in it.
@@ -48,6 +52,11 @@ pub fn reason(season: Season, applicant: Size, rejection: Rejection) -> Text {
   quota = rejection.quota
   kind = season.place_kind(quota)
   match rejection.reason {
+    :below_minimum => {
+      minimum = season.intake.programs[season.market.quotas[quota].program].minimum
+        else panic("nobody misses a minimum that wasn't set")
+      "the minimum was {points(big.Integer.from_int(minimum))}"
+    }
     :no_places => "there are no {kind} places"
     :below_cutoff(cutoff) => {
       entries = ranking(season, quota)
