@@ -65,6 +65,7 @@ class Intake:
             reserved = program["reserved"]
             program["reserved"] = {kind: reserved[kind] for kind in data["categories"] if kind in reserved}
         self.places = {each["name"]: {"general": each["general"], **each["reserved"]} for each in self.programs}
+        self.minimums = {each["name"]: each.get("minimum", 0) for each in self.programs}
 
         weights = {program["name"]: program["weights"] for program in self.programs}
         queues = collections.defaultdict(list)
@@ -80,7 +81,12 @@ class Intake:
             for rank, (negated, number) in enumerate(sorted(queue), 1)
         }
 
+    def misses_minimum(self, applicant, program):
+        return self.standings[program, applicant["number"]][1] < self.minimums[program]
+
     def kinds(self, applicant, program):
+        if self.misses_minimum(applicant, program):
+            return []
         return [kind for kind in self.places[program] if kind in ["general", *applicant["categories"]]]
 
     def holders(self, outcome):
@@ -135,8 +141,12 @@ def place(applicant, outcome):
     return f"{choice(applicant, quota[0])}, {quota[1]} place" if quota else "no place"
 
 
+def with_unit(points):
+    return f"{points} {'point' if points == 1 else 'points'}"
+
+
 def standing(rank, points):
-    return f"rank {rank} with {points} {'point' if points == 1 else 'points'}"
+    return f"rank {rank} with {with_unit(points)}"
 
 
 def check_offers(intake, printed):
@@ -164,6 +174,8 @@ def check_letters(intake, outcome, printed):
         for program in missed(applicant, outcome):
             own = intake.standings[program, applicant["number"]]
             expected.append(f"  Not admitted to {choice(applicant, program)}, at {standing(*own)}:")
+            if intake.misses_minimum(applicant, program):
+                expected.append(f"    the minimum was {with_unit(intake.minimums[program])}")
             for kind in intake.kinds(applicant, program):
                 held = holders[program, kind]
                 assert len(held) == intake.places[program][kind], f"an empty place in {program}: {applicant}"
@@ -201,6 +213,16 @@ def complaints(intake, outcome):
     return found
 
 
+def ineligible(intake, outcome):
+    """The report's line for each place that's below a minimum, in the outcome's order."""
+    applicants = {each["number"]: each for each in intake.applicants}
+    return [
+        f"  {person(applicants[number])} isn't eligible for {place(applicants[number], outcome)}"
+        for number, (program, _) in outcome.items()
+        if intake.misses_minimum(applicants[number], program)
+    ]
+
+
 def differences(intake, old, new):
     counts, lines = {"better off": 0, "worse off": 0, "moved within a program": 0}, []
     for applicant in intake.applicants:
@@ -220,7 +242,7 @@ def totals(intake, outcome):
         "Applicants with their first choice": sum(not missed(applicant, outcome) for applicant in placed),
         "Applicants with no place": len(intake.applicants) - len(placed),
         "Applicants with several places": 0,
-        "Places given to the ineligible": 0,
+        "Places given to the ineligible": len(ineligible(intake, outcome)),
         "Capacities exceeded": 0,
         "Applicants wrongly passed over": len(complaints(intake, outcome)),
     }
@@ -229,13 +251,15 @@ def totals(intake, outcome):
 def check_comparison(intake, new, printed):
     old = intake.old_outcome()
     before, after = totals(intake, old), totals(intake, new)
-    assert len({*before.values(), *after.values()}) == 8, "this intake wouldn't show totals that were mixed up"
+    distinct = 9 if any(intake.minimums.values()) else 8
+    assert len({*before.values(), *after.values()}) == distinct, "this intake wouldn't show totals that were mixed up"
     rows = [("", "Old rounds", "Deferred acceptance")]
     rows += [(label, f"{before[label]:,}", f"{after[label]:,}") for label in before]
     expected = [
         *(f"{label:34}  {left:>10}  {right:>19}" for label, left, right in rows),
         "",
         "Old rounds: the rules are broken",
+        *ineligible(intake, old),
         *itertools.chain.from_iterable(complaints(intake, old).values()),
         "",
         "Deferred acceptance: every rule is kept",
@@ -260,6 +284,18 @@ def scrambled(source):
         if rng.random() < 0.02:
             applicant["choices"] = []
     rng.shuffle(data["categories"])
+    return json.dumps(data)
+
+
+def with_minimums(source):
+    """Most programs get a minimum, which some of their applicants reach exactly or miss by a point."""
+    data, rng, points = json.loads(source), random.Random(3), collections.defaultdict(list)
+    for (program, _), (_, earned) in Intake(source).standings.items():
+        points[program].append(earned)
+    for program in data["programs"]:
+        if rng.random() < 0.8:
+            earned = rng.choice(points[program["name"]])
+            program["minimum"] = rng.choice([0, earned, earned, earned + 1])
     return json.dumps(data)
 
 
@@ -349,3 +385,4 @@ def check(source, later_rounds):
 
 check(run("invent", "--applicants", "50000", "--programs", "120", "--seed", "7"), later_rounds=1)
 check(scrambled(run("invent", "--applicants", "5000", "--programs", "40", "--seed", "8")), later_rounds=4)
+check(with_minimums(scrambled(run("invent", "--applicants", "5000", "--programs", "40", "--seed", "9"))), later_rounds=4)
