@@ -116,7 +116,7 @@ pub spec fn falls_short(
   intake: Intake,
   ranked: [List<Ranked>],
   applicant: Size,
-  program: Size,
+  program: Int,
 ) -> Bool {
   program < ranked.size
     and program < intake.programs.size
@@ -124,4 +124,17 @@ pub spec fn falls_short(
     and any entry in ranked[program] {
       has_number(intake, applicant, entry.number) and entry.points.value() < minimum
     }
+}
+
+// Each ranking marks just those who fall short as being below its minimum.
+pub spec fn follow_the_minimums(
+  intake: Intake,
+  ranked: [List<Ranked>],
+  rankings: [Ranking],
+) -> Bool {
+  every program, ranking in rankings {
+    every applicant: Size {
+      ranking.below_minimum.has(applicant) == falls_short(intake, ranked, applicant, program)
+    }
+  }
 }

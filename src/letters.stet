@@ -1,5 +1,6 @@
 // What `admissions explain` prints. A letter names nobody but the applicant that it's for.
 import ./decisions { Decision, are_places_of, explains }
+import ./faithful { falls_short }
 import ./market { Market }
 import ./optimal { is_optimal }
 import ./replies { Entry }
@@ -32,6 +33,20 @@ pub fn to_everyone(season: Season, round: Round, decisions: [Decision]) -> Text 
 pub fn to_one(season: Season, round: Round, applicant: Size, decision: Decision) -> Text {
   proved require identical(round.whole, season.market)
   proved require is_final(round.market, applicant, decision)
+
+  // A letter never offers a program whose minimum the applicant missed.
+  claim before wording.places(_, _, quotas) {
+    every quota in quotas {
+      not falls_short(season.intake, season.ranked, applicant, season.market.quotas[quota].program)
+    }
+  }
+
+  // The reason that's given is the minimum exactly when the applicant missed it.
+  claim before wording.reason(_, _, given) {
+    program = season.market.quotas[given.quota].program
+    (given.reason == :below_minimum)
+      == falls_short(season.intake, season.ranked, applicant, program)
+  }
 
   var letter =
     "{wording.person(season, applicant)}: {wording.places(season, applicant, decision.places)}\n"

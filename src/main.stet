@@ -5,6 +5,7 @@ import ./audit { Audit }
 import ./comparison
 import ./decisions
 import ./deferred
+import ./faithful { falls_short }
 import ./intake
 import ./invented { invent }
 import ./letters
@@ -68,6 +69,20 @@ fn run_round(season: Season, after: cli.File?) -> Round {
   claim if after is not none and succeeds {
     any sheet_rows.decode returned rows {
       sheet.are_entries_of(season.intake, rows, result.entries)
+    }
+  }
+
+  // Nobody is placed in a program whose minimum they miss.
+  claim if succeeds {
+    every applicant, place in result.places {
+      if place is some(quota) {
+        not falls_short(
+          season.intake,
+          season.ranked,
+          applicant,
+          season.market.quotas[quota].program,
+        )
+      }
     }
   }
 

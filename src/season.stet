@@ -3,8 +3,8 @@
 import big
 import tasks
 import ./faithful {
-  are_applications_of, are_places_in, are_positions_in, are_quotas_of, are_rankings_of, falls_short,
-  has_number,
+  are_applications_of, are_places_in, are_positions_in, are_quotas_of, are_rankings_of,
+  follow_the_minimums, has_number,
 }
 import ./intake { Intake, Name, Program, Whole, general }
 import ./market { Application, Market, Quota, ranks_only_applicants }
@@ -23,11 +23,7 @@ pub type Season {
   claim are_applications_of(@intake, @market.applications)
   claim are_rankings_of(@intake, @ranked, @market.rankings)
   claim ranks_only_applicants(@market.rankings, @market.applications)
-  claim every program, ranking in @market.rankings {
-    every applicant: Size {
-      ranking.below_minimum.has(applicant) == falls_short(@intake, @ranked, applicant, program)
-    }
-  }
+  claim follow_the_minimums(@intake, @ranked, @market.rankings)
 
   // Places are only given out from a Season, so never while a program ignores every score.
   claim every program in @intake.programs {
@@ -59,15 +55,8 @@ pub fn Season.of(take intake: Intake) -> Season {
     :timed_out | :canceled | :malformed => fail OldModuleError { message: "gave no answer" }
   }
 
-  if ranked.size != intake.programs.size {
-    fail OldModuleError { message: "didn't give one ranking for each program" }
-  }
-
   applicants = positions_by_number(intake)
-  rankings = List.filled_by(
-    ranked.size,
-    at => read_ranking(applicants, ranked[at], intake.programs[at].minimum),
-  )
+  rankings = read_rankings(intake, applicants, ranked)
   market = Market.of(quotas(intake), applications(intake), rankings)
     else fail OldModuleError { message: "didn't rank exactly those who applied" }
   Season { intake, market, ranked, applicants }
@@ -205,6 +194,25 @@ fn applications(intake: Intake) -> List<Application> {
     categories: applicant.categories,
     choices: applicant.choices.map(name => programs.get(name) else panic("choices were checked")),
   })
+}
+
+fn read_rankings(
+  intake: Intake,
+  positions: Map<Int, Size>,
+  ranked: [List<Ranked>],
+) -> List<Ranking> {
+  proved require are_positions_in(intake, positions)
+  claim if succeeds { are_rankings_of(intake, ranked, result) }
+  claim if succeeds { follow_the_minimums(intake, ranked, result) }
+
+  if ranked.size != intake.programs.size {
+    fail OldModuleError { message: "didn't give one ranking for each program" }
+  }
+
+  List.filled_by(
+    ranked.size,
+    at => read_ranking(positions, ranked[at], intake.programs[at].minimum),
+  )
 }
 
 fn read_ranking(positions: Map<Int, Size>, entries: [Ranked], minimum: Whole?) -> Ranking {
