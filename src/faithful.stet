@@ -67,8 +67,10 @@ pub proof fn key_order_is_ignored(
   lists_each_key(one, categories, ones)
   lists_each_key(other, categories, others)
 
-  // Both have the same categories, and the list leaves only one way to order them.
+  // Each category of one program is also the other's.
   prove every kind in these { those.has(kind) }
+
+  // The reverse holds too, and the list leaves only one way to order the same categories.
   prove every kind in those { these.has(kind) }
   same_members_sorted(these, those, (a, b) => is_listed_before(categories, a, b))
 }

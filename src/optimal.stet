@@ -52,7 +52,9 @@ pub proof fn only_one_is_optimal(market: Market, one: List<Admission>, other: Li
 
   rules.applicants_are_distinct(one)
 
-  // Each outcome is at least as good as the other for everyone, and no two quotas tie.
+  // The second outcome is at least as good as the first for everyone.
   prove every held in one { has_at_least(market, other, held.applicant, held.quota) }
+
+  // The reverse holds too, and no two quotas tie.
   prove every held in other { has_at_least(market, one, held.applicant, held.quota) }
 }

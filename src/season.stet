@@ -162,8 +162,10 @@ fn program_quotas(
 
   listed = details.reserved.keys().sorted_by(category => order[category])
 
-  // No two keys share a position in the list, so the sort has no ties for their order to settle.
+  // No two keys share a position in the list.
   prove listed.all_distinct(category => category)
+
+  // So the sort has no ties for the keys' order to settle.
   prove every later in 0..listed.size {
     every earlier in 0..later { order[listed[earlier]] < order[listed[later]] }
   }
