@@ -44,7 +44,8 @@
   didn't choose counts as below those that they did, and above no place. Someone who only loses extra
   places is "left with their best place", a total that's printed only if it isn't 0.
 - All of a program's places use the same ranking and the same minimum.
-- Like any number in the intake, a minimum can't be `null` or above 9,223,372,036,854,775,807.
+- Like any number in the intake, a minimum can't be `null`, be written as `130.0` or be above
+  9,223,372,036,854,775,807.
 - A held offer is no exception to a minimum. If a new minimum or a corrected score puts a holder below
   it, the round is refused, unless they move up to a better choice.
 - An explanation covers only the open choices above the applicant's place, and names nobody else.

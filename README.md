@@ -43,7 +43,7 @@ It's JSON, as in [examples/small.json](examples/small.json). Numbers are whole, 
   university's policy for all programs: an applicant takes a program's general place if it would have
   them, and otherwise the first reserved place that would, in this order.
 - A program has a `name`, `weights` by subject, its number of `general` places, and any `reserved`
-  places by category. At least one of its weights has to be above 0.
+  places by category and `minimum`. At least one of its weights has to be above 0.
 - An applicant has an application `number`, a `name`, `scores` by subject, any `categories`, and
   `choices` from the most wanted program to the least.
 
@@ -51,6 +51,17 @@ The order of an object's keys means nothing, and nor does the order of an applic
 
 A program ranks its applicants by their points, the weighted sum of their scores. A tie goes to the
 lower application number.
+
+A minimum, such as `"minimum": 130`, is in that program's own points, and exactly the minimum is enough.
+Someone with fewer isn't eligible for any of its places, in any round, even if some stay empty. They
+keep their rank, and their other choices count as usual. Their letter gives that one reason:
+
+    Dev (no. 4): no place
+      Not admitted to Nursing (choice 1), at rank 4 with 125 points:
+        the minimum was 130 points
+
+The old rounds know nothing of minimums. `compare` counts each place that they give below one under
+"Places given to the ineligible", and someone who loses such a place may be listed as worse off.
 
 ## Later rounds
 Add a `reply` column to the CSV that `offers` printed, fill it in, and give it to `offers` or `explain`.
@@ -74,19 +85,21 @@ another kind of place in their program. Ranks and choice numbers stay those of t
 
 An offer is held if its reply is `accept` or empty. The intake may change between rounds, but if that
 would leave a holder without a place, the command only lists those holders, on standard error.
+That goes for a new minimum too.
 
 The sheet needs the columns `number`, `program` and `reply`, and one row for each applicant, even a
 late one. Keep `declined` too, or programs that were given up open again. Other columns are ignored,
 and the order of rows and columns doesn't matter. Leave any `'` that's in front of a program's name.
 
 ## What's proved
-**The outcome,** for any places, choices and rankings (defined in src/rules.stet and src/optimal.stet):
+**The outcome,** for any places, choices and rankings (defined in src/rules.stet and src/optimal.stet),
+where someone who misses a program's minimum is eligible for none of its places:
 - Deferred acceptance ends, without a panic. Nobody gets two places, a place in a program that they
-  didn't choose or a reserved place that they aren't eligible for, and no capacity is exceeded.
+  didn't choose or a place that they aren't eligible for, and no capacity is exceeded.
 - No applicant prefers a program where a place that they're eligible for is empty, or is held by
   someone ranked lower.
 - Nobody is left with nothing if a program that they chose has more general places than it has
-  applicants ahead of them.
+  applicants ahead of them, unless they miss its minimum.
 - Within a program, each applicant has the first kind of place that would have them: general, and
   then reserved in the order of the `categories` list. Of all the outcomes that keep that order and
   the rules, every applicant gets their best place, and only one outcome does that. One that ignores
@@ -114,12 +127,15 @@ and the order of rows and columns doesn't matter. Leave any `'` that's in front 
   order of its `categories` list, whatever the order of the keys in `reserved`.
 - The rankings are those that Python returned for that intake, rank by rank, and so is the old outcome
   that `compare` checks, enrollment by enrollment.
+- An applicant counts as missing a minimum exactly when the program has one, and the points that Python
+  returned for them there are fewer. No round places them in that program.
 
 **The reports,** up to where they're put into words:
 - `offers`, `explain` and `compare` all work from the outcome above, and `--applicant` picks the
   decision of the applicant who has that number.
 - For each open choice that an applicant would rather have, one true reason is found for each kind of
   place that they're eligible for. A cutoff is the rank of the lowest-ranked holder of such a place.
+  If they missed that program's minimum, that's the only reason found, and it's found for nobody else.
 - The check of an outcome, old or new, passes exactly when nobody has several places, has one that
   they aren't eligible for or was passed over, and no capacity is exceeded. It lists each such breach
   once, and nothing else. It doesn't judge the order of kinds of place.
@@ -138,7 +154,7 @@ holder is left without a place.
 - Decoding the intake's JSON and the sheet's CSV, and inventing applicants.
 - Putting results into words: names, points, the CSV's rows, the table's columns, which complaints
   are printed, and the totals on the "Differences" line. So are the next sheet's `reply`, `declined`
-  and `change`, and a letter's last line.
+  and `change`, a letter's last line, and that a missed minimum takes one line, with the right number.
 - That withdrawals, first replies and added places never get a round refused, and that a sheet that's
   fed back untouched gives the same places.
 - That nothing panics outside deferred acceptance, and that a crash in Python is reported as one.
@@ -149,4 +165,5 @@ holder is left without a place.
 test/end_to_end.py works out every line of `offers`, `explain` and `compare` for itself, and compares
 them with the built program's. It does that for 50,000 invented applicants, and for 5,000 with many
 ties, shuffled application numbers and categories, and programs that have no places of some kinds.
-It takes the first through one later round and the second through four, and each through a refusal.
+A third intake is like the second, with minimums that some reach exactly or miss by a point. It takes
+the first through one later round and the others through four, and each through a refusal.
