@@ -92,8 +92,11 @@ late one. Keep `declined` too, or programs that were given up open again. Other 
 and the order of rows and columns doesn't matter. Leave any `'` that's in front of a program's name.
 
 ## What's proved
-**The outcome,** for any places, choices and rankings (defined in src/rules.stet and src/optimal.stet),
-where someone who misses a program's minimum is eligible for none of its places:
+The proofs begin once the files have been decoded, and end where results are put into words. They take
+Python's points and rankings as given, and no run checks that a ranking follows the points.
+
+**The outcome,** for any places, choices and rankings (src/rules.stet and src/optimal.stet). Someone who
+misses a program's minimum is eligible for none of its places.
 - Deferred acceptance ends, without a panic. Nobody gets two places, a place in a program that they
   didn't choose or a place that they aren't eligible for, and no capacity is exceeded.
 - No applicant prefers a program where a place that they're eligible for is empty, or is held by
@@ -105,20 +108,22 @@ where someone who misses a program's minimum is eligible for none of its places:
   the rules, every applicant gets their best place, and only one outcome does that. One that ignores
   the order can place more people (see NOTES.md).
 
-**Every round** (src/replies.stet, src/round.stet and src/sheet.stet), once the CSV has been decoded:
+**Every round** (src/replies.stet, src/round.stet and src/sheet.stet). These go by the sheet that's given,
+so an offer or a reply that's been erased from it isn't protected.
 - The outcome keeps all of the rules above for the open choices, with the whole intake's places,
   categories and rankings. With no sheet, every choice is open.
 - Every holder has the program that they were offered or a better one, and nobody is placed outside
   their open choices.
 - A round is refused exactly when that outcome leaves a holder without a place. Just those holders are
-  listed, once each and in the intake's order.
+  found, once each and in the intake's order.
 - The rows are accepted exactly when there's one for each applicant and no other, they name only that
   applicant's choices, any offer is above any `declined` program, and only offers are accepted or
   declined. The round goes by each applicant's own row.
-- Up to where it's put into words, the next sheet gives just those who were placed a held offer, of
-  that program, and opens no choice that was closed.
+- On the next sheet, everyone who was placed holds an offer of that program, and nobody else holds one.
+  A closed choice stays closed, as long as the applicant's list of choices doesn't change. That the
+  sheet keeps their other choices open is only tested.
 
-**What it's worked out from** (src/faithful.stet), once the JSON has been decoded:
+**What it's worked out from** (src/faithful.stet):
 - An intake is accepted exactly when no program, application number or choice is repeated, the
   `categories` list names none twice, every program and category that's named exists, no category is
   called "general", every program has a weight above 0, and no score is missing. No command gives out
@@ -130,9 +135,9 @@ where someone who misses a program's minimum is eligible for none of its places:
 - An applicant counts as missing a minimum exactly when the program has one, and the points that Python
   returned for them there are fewer. No round places them in that program.
 
-**The reports,** up to where they're put into words:
-- `offers`, `explain` and `compare` all work from the outcome above, and `--applicant` picks the
-  decision of the applicant who has that number.
+**The reports:**
+- `offers`, `explain` and `compare` all work from the outcome above, and each letter is written from
+  that applicant's own place and reasons.
 - For each open choice that an applicant would rather have, one true reason is found for each kind of
   place that they're eligible for. A cutoff is the rank of the lowest-ranked holder of such a place.
   If they missed that program's minimum, that's the only reason found, and it's found for nobody else.
@@ -152,9 +157,11 @@ holder is left without a place.
   they give. So is that a good answer from Python is never refused, and that the old rounds get the
   reserved places in the list's order.
 - Decoding the intake's JSON and the sheet's CSV, and inventing applicants.
+- That a command acts on the `--after` and `--applicant` that it's given.
 - Putting results into words: names, points, the CSV's rows, the table's columns, which complaints
   are printed, and the totals on the "Differences" line. So are the next sheet's `reply`, `declined`
   and `change`, a letter's last line, and that a missed minimum takes one line, with the right number.
+- The exit codes, and that a refused round prints a line for each holder who would lose an offer.
 - That withdrawals, first replies and added places never get a round refused, and that a sheet that's
   fed back untouched gives the same places.
 - That nothing panics outside deferred acceptance, and that a crash in Python is reported as one.
