@@ -37,3 +37,38 @@ warning. The intake is examples/small.json unless another is given.
 6. **Nothing checks that Python's order follows its points.** Today it does. In a copy whose old module
    sorted worst first, Ben's 165 points missed a cutoff of 125, and `compare` said "every rule is
    kept". Should each run check the order, in case that module is ever changed?
+
+## 2027-01-08, at 38c619c: a second look, and no bug found
+Tried on the built program, where the review above didn't look:
+- Odd options, and `invent` with no applicants or programs. Decoy Python modules and settings, an empty
+  environment, a moved or linked program, closed streams, and 24 runs at once. Signals, a 35 s pause and
+  an intake overwritten in mid-run. No signal left partial output or a running Python.
+- 255,000 names as programs, categories and subjects, through three sheets: mixes of up to four quotes,
+  signs and separators, and nearly every Unicode character. Sheets with stray quotes, bare CRs or
+  semicolons, and JSON with half a surrogate pair or a million digits or brackets, were all refused.
+- 200 random intakes through eight later rounds, with replies, added places, and minimums that were
+  lowered or removed. No round was refused, and no holder got less.
+- 100,000 applicants with 40 subjects, 254 categories or long program names, or who displace each other
+  in one chain: 23 s at most. A million with 15 subjects, in a 1.3 GB file: 83 s and 4 GB for `offers`.
+
+Harmless: if main.foreign is missing, the message says so, but the exit code is 2, as for wrong input.
+
+### For the owner to decide
+These follow the six above, and aren't bugs by the rules as written either. The intake is
+examples/small.json unless another is given.
+
+7. **Changing `accept` to `decline` can stop a round, and the message names someone else.** After round
+   one, Ben withdraws and Cleo accepts History, so Eli is offered Nursing. On the next sheet, change
+   Cleo's reply to `decline`. That reopens Nursing for her, and the command exits with 4, saying only
+   "applicant 5 would lose the offer of Nursing". `withdraw` works. NOTES.md warns of this only for a
+   cleared reply. Should README.md say to use `withdraw` for someone who backs out?
+8. **An out-of-date sheet takes an offer back,** as in 1, but with no cell erased. Dev withdraws on the
+   first sheet, and round two offers Eli Nursing. Then give Nursing a minimum of 130. With the second
+   sheet the round is rightly refused. With the first again, it exits with 0, and Eli has no place.
+   Should the command keep track of which sheet is the latest?
+9. **A sheet's names aren't checked, so a reply can go to the wrong person.** Dev accepts, in the row
+   `4,Dev,Nursing,rural,accept`. Then swap his and Eli's numbers in the intake. It exits with 0, Eli has
+   accepted Nursing, and Dev has nothing. Should a `name` that differs from the intake's be reported?
+10. **Someone who applies under two numbers gets two places.** Copy Ana's entry as no. 6. She gets
+    Medicine and Nursing, Cleo is left with nothing, and `compare` says "every rule is kept". Should
+    entries that differ only in their number be reported?
