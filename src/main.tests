@@ -884,3 +884,24 @@ test "the largest minimum is exact, and is the reason even where there are no pl
     expect run_command("explain -", input: input) == printed(expected)
   })
 }
+
+// The small example's first offers, with no replies yet.
+const small_sheet = """
+  number,name,program,place,reply
+  1,Ana,Medicine,general,
+  2,Ben,Nursing,general,
+  3,Cleo,History,general,
+  4,Dev,Nursing,rural,
+  5,Eli,,,
+  """
+
+test "an acceptance doesn't go to someone else when two numbers are swapped" with scenarios {
+  command = each("offers", "explain")
+  input = small.utf8_lossy()
+    .replace(`4, "name": "Dev"`, `5, "name": "Dev"`)
+    .replace(`5, "name": "Eli"`, `4, "name": "Eli"`)
+  with_tool(() => {
+    expect run_after(command, input, small_sheet.replace("rural,", "rural,accept"))
+      == refused(`in the sheet, applicant 4 has the name "Dev", where offers would print "Eli"`)
+  })
+}
