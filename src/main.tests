@@ -905,3 +905,39 @@ test "an acceptance doesn't go to someone else when two numbers are swapped" wit
       == refused(`in the sheet, applicant 4 has the name "Dev", where offers would print "Eli"`)
   })
 }
+
+// Makes a name from pieces that a CSV has to quote or mark, or that a reader might drop.
+fn awkward_name(picks: [u8]) -> intake.Name {
+  pieces = "Ana|ana|é|e\u{301}|5|=|＝|+|-|@|'|\"|,|;| |\u{a0}|\u{feff}".split('|').list()
+  name = picks.map(pick => pieces[Int(pick) % pieces.size]).join("")
+  if name.is_blank() { "{name}Ana" } else { name }
+}
+
+// The small example, with other names for applicants 4 and 5.
+fn small_with_names(fourth: intake.Name, fifth: intake.Name) -> Text {
+  var renamed = intake.parse(small)
+  renamed.applicants[3].name = fourth
+  renamed.applicants[4].name = fifth
+  renamed.to_json()
+}
+
+test "a printed sheet is accepted exactly while each number keeps its name" (
+  start: List<u8>,
+  added: List<u8>,
+) with scenarios {
+  (one, other) = (awkward_name(start), awkward_name(added + start))
+  with_tool(() => {
+    lines = run_command("offers -", input: small_with_names(one, other)).stdout.lines()
+    cells = ["reply", "", "withdraw", "decline", "accept", "withdraw"]
+    filled_in = List.filled_by(lines.size, at => "{lines[at]},{cells[at]}\n").join("")
+    for (fourth, fifth) in [(one, other), (other, one), (one, one), (other, other)] {
+      input = small_with_names(fourth, fifth)
+      result = run_after("offers", input, filled_in)
+      if fourth == one and fifth == other {
+        expect result.exit_code == 0 and run_after("offers", input, result.stdout).exit_code == 0
+      } else {
+        expect result.exit_code == 2 and result.stdout == ""
+      }
+    }
+  })
+}
