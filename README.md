@@ -89,7 +89,12 @@ That goes for a new minimum too.
 
 The sheet needs the columns `number`, `program` and `reply`, and one row for each applicant, even a
 late one. Keep `declined` too, or programs that were given up open again. Other columns are ignored,
-and the order of rows and columns doesn't matter. Leave any `'` that's in front of a program's name.
+and the order of rows and columns doesn't matter. Leave any `'` that's in front of a name.
+
+To catch slips, `offers` and `explain` refuse a sheet that has any of these:
+- A `name` that isn't exactly what `offers` would print for that row's number. So a name that's
+  corrected in the intake has to be corrected on the sheet. The column is optional and an empty name
+  passes, but then swapped numbers go unnoticed, as they do between namesakes.
 
 ## What's proved
 The proofs begin once the files have been decoded, and end where results are put into words. They take
@@ -116,9 +121,10 @@ so an offer or a reply that's been erased from it isn't protected.
   their open choices.
 - A round is refused exactly when that outcome leaves a holder without a place. Just those holders are
   found, once each and in the intake's order.
-- The rows are accepted exactly when there's one for each applicant and no other, they name only that
-  applicant's choices, any offer is above any `declined` program, and only offers are accepted or
-  declined. The round goes by each applicant's own row.
+- The rows are accepted exactly when there's one for each applicant and no other, any name is that
+  applicant's, they name only that applicant's choices, any offer is above any `declined` program, and
+  only offers are accepted or declined. The round goes by each applicant's own row. That the check
+  spells a name just as `offers` does, with any `'`, is only tested.
 - On the next sheet, everyone who was placed holds an offer of that program, and nobody else holds one.
   A closed choice stays closed, as long as the applicant's list of choices doesn't change. That the
   sheet keeps their other choices open is only tested.

@@ -941,3 +941,41 @@ test "a printed sheet is accepted exactly while each number keeps its name" (
     }
   })
 }
+
+test "a name has to be exactly what offers would print, whatever the reply" with scenarios {
+  name = each("=Ana", "''=Ana", "'=ana", "'=Ana ", " ", "Ben")
+  reply = each("", "withdraw")
+  rows = small_sheet.replace("Ana,Medicine,general,", "{name},Medicine,general,{reply}")
+  with_tool(() => {
+    expect run_after("offers", small.utf8_lossy().replace("Ana", "=Ana"), rows) == refused(
+      "in the sheet, applicant 1 has the name \"{name}\", where offers would print \"'=Ana\""
+    )
+  })
+}
+
+test "marked and quoted names pass, and so does an empty name or place" with scenarios {
+  fay = `{"number": 6, "name": "Fay", "scores": {"essay": 40}, "choices": ["History"]}`
+  input = small.utf8_lossy()
+    .replace("Ana", "=Ana")
+    .replace("Cleo", "Costa, Cléo")
+    .replace("]}\n  ]", "]}, {fay}]")
+  rows = """
+    number,name,program,place,reply,Replied on
+    1,'=Ana,Medicine,general,accept,3 May
+    2,Ben,Nursing,general,withdraw,4 May
+    3,"Costa, Cléo",History,,,
+    4,Dev,Nursing,rural,,
+    5,Eli,,,,
+    6,,,,,
+    """
+  expected = """
+    number,name,program,place,reply,declined,change
+    1,"'=Ana","Medicine","general","accept","",""
+    2,Ben,,,withdraw,,
+    3,"Costa, Cléo",Nursing,general,,,up
+    4,Dev,Nursing,rural,,,
+    5,Eli,History,general,,,new
+    6,Fay,,,,,
+    """
+  with_tool(() => { expect run_after("offers", input, rows) == printed(expected) })
+}

@@ -4,9 +4,10 @@ import ./intake { Intake, Name }
 import ./replies { Entry }
 import ./round { are_entries_for }
 import ./season { Season }
-import ./sheet_rows { BadSheet, Row }
+import ./sheet_rows { BadSheet, Row, as_printed }
 
-// Each applicant has one row, which fits their choices, and there are no other rows.
+// Each applicant has one row, which names nobody else and fits their choices, and there are no
+// other rows.
 spec fn is_sheet_for(intake: Intake, rows: [Row]) -> Bool {
   rows.all_distinct(row => row.number)
     and (every row in rows { is_row_for(intake, row) })
@@ -17,7 +18,9 @@ spec fn is_sheet_for(intake: Intake, rows: [Row]) -> Bool {
 
 spec fn is_row_for(intake: Intake, row: Row) -> Bool {
   any applicant in intake.applicants {
-    applicant.number == row.number and fits(row, applicant.choices)
+    applicant.number == row.number
+      and (if row.name is some(name) { name == as_printed(applicant.name) })
+      and fits(row, applicant.choices)
   }
 }
 
@@ -106,6 +109,13 @@ fn mistake(season: Season, row: Row) -> Text? {
   claim (result is none) == is_row_for(season.intake, row)
 
   applicant = season.applicants.get(row.number) else return "isn't in the intake"
+  if row.name is some(name) {
+    printed = as_printed(season.intake.applicants[applicant].name)
+    if name != printed {
+      return "has the name \"{name}\", where offers would print \"{printed}\""
+    }
+  }
+
   choices = season.intake.applicants[applicant].choices
   var limit = choices.size
   if row.declined is some(declined) {

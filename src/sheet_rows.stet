@@ -4,11 +4,17 @@ import csv
 import ./replies { Reply }
 
 // Programs are named as in the intake, without any `'` that the CSV added.
-pub data Row { number: Int, program: Text?, reply: Reply, declined: Text? }
+pub data Row {
+  number: Int,
+  name: Text? = none,  // as it's written in the cell, with any `'`
+  program: Text?,
+  reply: Reply,
+  declined: Text?,
+}
 
 pub data BadSheet { message: Text }
 
-data Columns { count: Size, number: Size, program: Size, reply: Size, declined: Size? }
+data Columns { count: Size, number: Size, name: Size?, program: Size, reply: Size, declined: Size? }
 
 pub fn decode(text: Str) -> List<Row> {
   read_rows(text) catch csv.ParseError(error) {
@@ -28,6 +34,7 @@ fn find_columns(headings: [Text]) -> Columns {
   Columns {
     count: headings.size,
     number: required_column(headings, "number"),
+    name: find_column(headings, "name"),
     program: required_column(headings, "program"),
     reply: required_column(headings, "reply"),
     declined: find_column(headings, "declined"),
@@ -59,6 +66,7 @@ fn read_row(columns: Columns, cells: [Text], line: Size) -> Row {
 
   Row {
     number,
+    name: filled_cell(cells, columns.name),
     program: read_program(number, "program", cells[columns.program]),
     reply: read_reply(number, cells[columns.reply]),
     declined: if columns.declined is some(at) {
@@ -67,6 +75,11 @@ fn read_row(columns: Columns, cells: [Text], line: Size) -> Row {
       none
     },
   }
+}
+
+fn filled_cell(cells: [Text], column: Size?) -> Text? {
+  cell = cells[try column]
+  if cell.is_empty() { none } else { cell }
 }
 
 fn read_reply(number: Int, cell: Str) -> Reply {
@@ -88,7 +101,8 @@ fn read_program(number: Int, column: Str, cell: Str) -> Text? {
   name
 }
 
-fn as_printed(name: Str) -> Text {
+// The cell that `offers` prints for a name, as a reader gets it back.
+pub fn as_printed(name: Str) -> Text {
   var writer = csv.Writer.for_people(',')
 
   // As in a sheet, it isn't the first cell, where a reader would drop a byte-order mark.
