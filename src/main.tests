@@ -979,3 +979,13 @@ test "marked and quoted names pass, and so does an empty name or place" with sce
     """
   with_tool(() => { expect run_after("offers", input, rows) == printed(expected) })
 }
+
+test "a cleared program cell doesn't take an offer back" with scenarios {
+  command = each("offers", "explain")
+  input = small_with_minimums([("Nursing", "130")])
+  with_tool(() => {
+    expect run_after(command, input, small_sheet) == offers_lost([(4, "Nursing")])
+    expect run_after(command, input, small_sheet.replace("Dev,Nursing", "Dev,"))
+      == refused(`in the sheet, applicant 4 has "rural" under place, but nothing under program`)
+  })
+}
