@@ -72,6 +72,18 @@ fn run_round(season: Season, after: cli.File?) -> Round {
     }
   }
 
+  // Nobody whose row shows a place is taken to have had no offer.
+  claim if succeeds {
+    every sheet_rows.decode returned rows {
+      every row in rows {
+        if row.place is not none {
+          season.applicants.get(row.number) is some(applicant)
+            and result.entries[applicant].offer is not none
+        }
+      }
+    }
+  }
+
   // Nobody is placed in a program whose minimum they miss.
   claim if succeeds {
     every applicant, place in result.places {

@@ -989,3 +989,15 @@ test "a cleared program cell doesn't take an offer back" with scenarios {
       == refused(`in the sheet, applicant 4 has "rural" under place, but nothing under program`)
   })
 }
+
+test "whichever cell is cleared, a round that would take an offer back isn't printed"
+    with scenarios {
+  input = small_with_minimums([each(("Medicine", "281"), ("Nursing", "130"))])
+  var rows = small_sheet.lines().map(line => line.split(',').list())
+  rows[each(0..6)][each(0..5)] = ""
+  with_tool(() => {
+    result = run_after("offers", input, rows.map(row => row.join(",")).join("\n"))
+    expect result.stdout == ""
+    expect result.exit_code == if result.stderr.contains("would lose the offer") { 4 } else { 2 }
+  })
+}

@@ -8,13 +8,22 @@ pub data Row {
   number: Int,
   name: Text? = none,  // as it's written in the cell, with any `'`
   program: Text?,
+  place: Text? = none,  // as it's written in the cell
   reply: Reply,
   declined: Text?,
 }
 
 pub data BadSheet { message: Text }
 
-data Columns { count: Size, number: Size, name: Size?, program: Size, reply: Size, declined: Size? }
+data Columns {
+  count: Size,
+  number: Size,
+  name: Size?,
+  program: Size,
+  place: Size?,
+  reply: Size,
+  declined: Size?,
+}
 
 pub fn decode(text: Str) -> List<Row> {
   read_rows(text) catch csv.ParseError(error) {
@@ -36,6 +45,7 @@ fn find_columns(headings: [Text]) -> Columns {
     number: required_column(headings, "number"),
     name: find_column(headings, "name"),
     program: required_column(headings, "program"),
+    place: find_column(headings, "place"),
     reply: required_column(headings, "reply"),
     declined: find_column(headings, "declined"),
   }
@@ -68,6 +78,7 @@ fn read_row(columns: Columns, cells: [Text], line: Size) -> Row {
     number,
     name: filled_cell(cells, columns.name),
     program: read_program(number, "program", cells[columns.program]),
+    place: filled_cell(cells, columns.place),
     reply: read_reply(number, cells[columns.reply]),
     declined: if columns.declined is some(at) {
       read_program(number, "declined", cells[at])

@@ -24,8 +24,9 @@ test "a missing or repeated column is named" {
   expect refusal("number,reply") == "there's no program column"
   expect refusal("number,name,program,place,Reply") == "there's no reply column"
 
-  name = each("number", "name", "program", "reply", "declined")
-  expect refusal("number,name,program,reply,declined,{name}") == "the {name} column appears twice"
+  name = each("number", "name", "program", "place", "reply", "declined")
+  expect refusal("number,name,program,place,reply,declined,{name}")
+    == "the {name} column appears twice"
 }
 
 fn row_refusal(row: Str) -> Text? { refusal("number,program,reply,declined\n{row}\n") }
