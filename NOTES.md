@@ -30,7 +30,8 @@
     and `explain` never place them there, in any round. They still count in its ranks.
 16. A letter gives the minimum as its reason only if the applicant really missed it.
 17. A program with no minimum, or one of 0, rules nobody out by their points.
-18. No round is run from a sheet with a row that names someone other than its number's applicant.
+18. No round is run from a sheet with a row that names someone other than its number's applicant, or
+    has a place without a program.
 19. A sheet that `offers` printed is never refused by the checks for slips while only its replies have
     been filled in and the intake is unchanged, whatever the names.
 

@@ -95,6 +95,9 @@ To catch slips, `offers` and `explain` refuse a sheet that has any of these:
 - A `name` that isn't exactly what `offers` would print for that row's number. So a name that's
   corrected in the intake has to be corrected on the sheet. The column is optional and an empty name
   passes, but then swapped numbers go unnoticed, as they do between namesakes.
+- A row with something under `place` and nothing under `program`. That column is optional too, and a
+  program with an empty `place` passes. An offer isn't protected if both cells are cleared, if its
+  program is cleared on a sheet with no `place` column, or if an older sheet is given.
 
 ## What's proved
 The proofs begin once the files have been decoded, and end where results are put into words. They take
@@ -123,8 +126,8 @@ so an offer or a reply that's been erased from it isn't protected.
   found, once each and in the intake's order.
 - The rows are accepted exactly when there's one for each applicant and no other, any name is that
   applicant's, they name only that applicant's choices, any offer is above any `declined` program, and
-  only offers are accepted or declined. The round goes by each applicant's own row. That the check
-  spells a name just as `offers` does, with any `'`, is only tested.
+  only offers have a `place` or are accepted or declined. The round goes by each applicant's own row.
+  That the check spells a name just as `offers` does, with any `'`, is only tested.
 - On the next sheet, everyone who was placed holds an offer of that program, and nobody else holds one.
   A closed choice stays closed, as long as the applicant's list of choices doesn't change. That the
   sheet keeps their other choices open is only tested.

@@ -36,7 +36,7 @@ spec fn fits(row: Row, choices: [Name]) -> Bool {
           }
       }
     } else {
-      row.reply is :empty | :withdraw
+      row.place is none and row.reply is :empty | :withdraw
     }
 }
 
@@ -129,6 +129,8 @@ fn mistake(season: Season, row: Row) -> Text? {
     if at >= limit {
       return "is offered {offer}, which isn't above the program that they declined"
     }
+  } else if row.place is some(place) {
+    return "has \"{place}\" under place, but nothing under program"
   } else if row.reply is :accept | :decline {
     return "has no offer to {row.reply.cell}"
   }

@@ -19,11 +19,14 @@ test "entries are in the intake's order" {
   ]
 }
 
-// Ben is applicant 2, and chose Nursing and then History.
-fn refusal(bens_row: Str) -> Text? {
-  rows = sheet_rows.decode(in_no_order.replace("2,Nursing,,History", bens_row))
+fn refusal_of(rows: [Row]) -> Text? {
   _ = entries(small_season(), rows) catch BadSheet(error) { return error.message }
   none
+}
+
+// Ben is applicant 2, and chose Nursing and then History.
+fn refusal(bens_row: Str) -> Text? {
+  refusal_of(sheet_rows.decode(in_no_order.replace("2,Nursing,,History", bens_row)))
 }
 
 test "each applicant needs exactly one row, and nobody else may have one" {
@@ -50,4 +53,11 @@ test "programs have to be choices, with the offer above the declined one, whatev
     expect refusal("2,{offer},{reply},Nursing")
       == "applicant 2 is offered {offer}, which isn't above the program that they declined"
   }
+}
+
+test "anything under place needs a program, whatever the reply" {
+  place = each("general", "unknown", " ")
+  var rows = sheet_rows.decode(in_no_order)
+  rows[4] = Row { ..rows[4], place, reply: each(replies.Reply.all) }
+  expect refusal_of(rows) == "applicant 4 has \"{place}\" under place, but nothing under program"
 }
