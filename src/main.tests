@@ -1001,3 +1001,18 @@ test "whichever cell is cleared, a round that would take an offer back isn't pri
     expect result.exit_code == if result.stderr.contains("would lose the offer") { 4 } else { 2 }
   })
 }
+
+test "a capital letter in a heading doesn't lose replies" with scenarios {
+  command = each("offers", "explain")
+  (heading, rows) = each(
+    ("Declined", "1,Medicine,,\n2,,,Nursing\n3,History,accept,\n4,Nursing,,\n5,,withdraw,"),
+    ("Reply ", "1,Medicine,,\n2,Nursing,,withdraw\n3,History,,\n4,Nursing,,\n5,,,"),
+  )
+  meant = heading.trim().lower_ascii()
+  with_tool(() => {
+    expect run_after(command, small.utf8_lossy(), "number,program,reply,{heading}\n{rows}\n")
+      == refused(
+        "in the sheet, the heading \"{heading}\" differs from {meant} only by capitals or spaces"
+      )
+  })
+}
