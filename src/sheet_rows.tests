@@ -65,3 +65,37 @@ test "no text makes the reader panic" (text: Text) {
   _ = row_refusal(text)
   _ = row_refusal("1,\"{text}\",,")
 }
+
+type Padding = List<Bool>  // Each is a space, which is a no-break one if it's true.
+
+fn spaces(padding: Padding) -> Text {
+  padding.map(is_no_break => if is_no_break { "\u{a0}" } else { " " }).join("")
+}
+
+test "no column is silently dropped for its heading's capitals or spaces" (
+  capitals: [Bool; 8],
+  before: Padding,
+  after: Padding,
+) {
+  all = "number,name,program,place,reply,declined"
+  for name in all.split(',') {
+    letters = List.filled_by(name.size, at => {
+      letter: Text = name[at..at + 1]
+      if capitals[at] { letter.upper_ascii() } else { letter }
+    })
+
+    heading = "{spaces(before)}{letters.join("")}{spaces(after)}"
+    if heading == name { continue }
+
+    for headings in ["{all},{heading}", all.replace(name, heading), "\u{feff}{heading},{all}"] {
+      expect refusal(headings)
+        == "the heading \"{heading}\" differs from {name} only by capitals or spaces"
+    }
+  }
+}
+
+test "a heading that differs in any other way is ignored" {
+  heading = each("Change", "Replied on", "names", "first name", "re ply", "", " ")
+  expect decode("number,program,reply,{heading},{heading}\n1,,,x,y")
+    == [Row { number: 1, program: none, reply: :empty, declined: none }]
+}
