@@ -65,6 +65,8 @@
 - The old module isn't rewritten for speed, even though `compare` can take minutes on long lists.
 - A sheet's headings, replies and programs have to match exactly, so `Accept`, ` accept` and a
   program without the `'` that `offers` gave it are refused. A number is digits alone, and 007 is 7.
+- In the check for a nearly right heading, any white space counts as a space, even a tab or a no-break one.
+- Only a cell with nothing in it is empty, so a lone space under `name` or `place` counts as something.
 - A sheet is UTF-8 with commas, and every row has as many cells as the headings. Blank lines are
   skipped, but a row of empty cells is refused for having no number. The sheet can't be `-`.
 - The row of someone who withdrew is checked like any other, and keeps its `declined` program.

@@ -98,6 +98,9 @@ To catch slips, `offers` and `explain` refuse a sheet that has any of these:
 - A row with something under `place` and nothing under `program`. That column is optional too, and a
   program with an empty `place` passes. An offer isn't protected if both cells are cleared, if its
   program is cleared on a sheet with no `place` column, or if an older sheet is given.
+- A heading that differs from `number`, `name`, `program`, `place`, `reply` or `declined` only by
+  capitals or by spaces around it, even beside the right one, or one of those six twice. A column with
+  any other misspelling is still ignored.
 
 ## What's proved
 The proofs begin once the files have been decoded, and end where results are put into words. They take
@@ -165,7 +168,8 @@ holder is left without a place.
 - The Python module and src/old_module.py, which calls it, including the points and the order that
   they give. So is that a good answer from Python is never refused, and that the old rounds get the
   reserved places in the list's order.
-- Decoding the intake's JSON and the sheet's CSV, and inventing applicants.
+- Decoding the intake's JSON and the sheet's CSV, including the checks of its headings, and inventing
+  applicants.
 - That a command acts on the `--after` and `--applicant` that it's given.
 - Putting results into words: names, points, the CSV's rows, the table's columns, which complaints
   are printed, and the totals on the "Differences" line. So are the next sheet's `reply`, `declined`

@@ -1,6 +1,7 @@
 // A sheet as a CSV file: its columns, and how its cells are spelled. sheet.stet checks the rows
 // against the intake.
 import csv
+import unicode
 import ./replies { Reply }
 
 // Programs are named as in the intake, without any `'` that the CSV added.
@@ -56,6 +57,14 @@ fn required_column(headings: [Text], name: Str) -> Size {
 }
 
 fn find_column(headings: [Text], name: Str) -> Size? {
+  for heading in headings {
+    if heading != name and unicode.lower_simple(unicode.trim(heading)) == name {
+      fail BadSheet {
+        message: "the heading \"{heading}\" differs from {name} only by capitals or spaces",
+      }
+    }
+  }
+
   if headings.count(heading => heading == name) > 1 {
     fail BadSheet { message: "the {name} column appears twice" }
   }

@@ -22,7 +22,9 @@ fn refusal(text: Str) -> Text? {
 test "a missing or repeated column is named" {
   expect refusal("") == "there's no number column"
   expect refusal("number,reply") == "there's no program column"
-  expect refusal("number,name,program,place,Reply") == "there's no reply column"
+  expect refusal("number,name,program,place,replies") == "there's no reply column"
+  expect refusal("number,name,program,place,Reply")
+    == `the heading "Reply" differs from reply only by capitals or spaces`
 
   name = each("number", "name", "program", "place", "reply", "declined")
   expect refusal("number,name,program,place,reply,declined,{name}")
