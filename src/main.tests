@@ -3,7 +3,7 @@ import json { Tree }
 import random { Rng }
 import sim
 import server/scenarios { CommandResult, run_command, write_file }
-import ./intake { Intake }
+import ./intake { Applicant, Intake }
 import ./old_module { Enrollment, OldModule }
 import ./samples { small, small_season }
 
@@ -1014,5 +1014,71 @@ test "a capital letter in a heading doesn't lose replies" with scenarios {
       == refused(
         "in the sheet, the heading \"{heading}\" differs from {meant} only by capitals or spaces"
       )
+  })
+}
+
+fn warnings(pairs: [(Int, Int)]) -> Text {
+  lines = pairs.map(
+    ((first, later)) => "admissions: applicants {first} and {later} have the same name and scores\n"
+  )
+  lines.join("")
+}
+
+fn small_with_ana_twice() -> Text {
+  var doubled = intake.parse(small)
+  doubled.applicants.push(Applicant { ..doubled.applicants[0], number: 6 })
+  doubled.to_json()
+}
+
+test "someone who applied twice is warned of, and the offers stay as they are" with scenarios {
+  expected = """
+    number,name,program,place
+    1,Ana,Medicine,general
+    2,Ben,History,general
+    3,Cleo,,
+    4,Dev,Nursing,rural
+    5,Eli,,
+    6,Ana,Nursing,general
+    """
+  with_tool(() => {
+    expect run_command("offers -", input: small_with_ana_twice())
+      == CommandResult { ..printed(expected), stderr: warnings([(1, 6)]) }
+  })
+}
+
+test "each warning starts from the intake's first such entry, whatever its choices" with scenarios {
+  early =
+    `{"number": 9, "name": "Eli", "scores": {"essay": 60, "science": 65}, "choices": ["History"]}`
+  late = `{"number": 7, "name": "Eli", "scores": {"science": 65, "essay": 60}, "choices": []}`
+  input = small.utf8_lossy()
+    .replace(`"applicants": [`, "\"applicants\": [{early},")
+    .replace("]}\n  ]", "]}, {late}]")
+  expected = """
+    Eli (no. 9): no place
+      Not admitted to History (choice 1), at rank 4 with 60 points:
+        the general cutoff was rank 2 with 70 points
+
+    Ana (no. 1): Medicine (choice 1), general place
+
+    Ben (no. 2): Nursing (choice 1), general place
+
+    Cleo (no. 3): History (choice 2), general place
+      Not admitted to Nursing (choice 1), at rank 3 with 145 points:
+        the general cutoff was rank 2 with 165 points
+
+    Dev (no. 4): Nursing (choice 1), rural place
+
+    Eli (no. 5): no place
+      Not admitted to Nursing (choice 1), at rank 5 with 125 points:
+        the general cutoff was rank 2 with 165 points
+        the rural cutoff was rank 4 with 125 points (a tie goes to the lower application number)
+      Not admitted to History (choice 2), at rank 3 with 60 points:
+        the general cutoff was rank 2 with 70 points
+
+    Eli (no. 7): no place
+    """
+  with_tool(() => {
+    expect run_command("explain -", input: input)
+      == CommandResult { ..printed(expected), stderr: warnings([(9, 5), (9, 7)]) }
   })
 }
