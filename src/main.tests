@@ -1082,3 +1082,57 @@ test "each warning starts from the intake's first such entry, whatever its choic
       == CommandResult { ..printed(expected), stderr: warnings([(9, 5), (9, 7)]) }
   })
 }
+
+// There are few enough of these that they're often repeated. A subject may be missing.
+data Entrant { is_capital: Bool, scores: [Bool?; 2], is_reversed: Bool, is_rural: Bool }
+
+fn Entrant.applicant(self, number: intake.Whole) -> Applicant {
+  var scores = Map<intake.Name, intake.Whole>()
+  for subject in if @is_reversed { [1, 0] } else { [0, 1] } {
+    if @scores[subject] is some(passed) {
+      scores["subject {subject}"] = if passed { 1 } else { 0 }
+    }
+  }
+
+  Applicant {
+    number,
+    name: if @is_capital { "Ana" } else { "ana" },
+    scores,
+    categories: if @is_rural { ["rural"] } else { [] },
+    choices: [],
+  }
+}
+
+test "every command warns of just those with an earlier entry's name and scores" (
+  entrants: List<Entrant>,
+) with scenarios {
+  applicants = List.filled_by(entrants.size, at => entrants[at].applicant(entrants.size - at))
+  var pairs = List<(Int, Int)>()
+  for at, later in entrants {
+    first = entrants[..at].find_where(
+      each => each.is_capital == later.is_capital and each.scores == later.scores
+    ) else continue
+    pairs.push((applicants[first].number, applicants[at].number))
+  }
+
+  input = Intake { categories: ["rural"], programs: [], applicants }.to_json()
+  with_tool(() => {
+    for command in ["offers -", "explain -", "compare -"] {
+      result = run_command(command, input: input)
+      expect result.exit_code == 0 and result.stderr == warnings(pairs)
+    }
+  })
+}
+
+test "a later round warns whatever the replies, but a command that fails doesn't" with scenarios {
+  command = each("offers", "explain", "explain --applicant 3")
+  input = small_with_ana_twice()
+  with_tool(() => {
+    result = run_after(command, input, "{small_sheet}\n6,Ana,,,withdraw")
+    expect result.exit_code == 0 and result.stderr == warnings([(1, 6)])
+
+    expect run_after(command, input, "{small_sheet}\n6,Ana,,,") == offers_lost([(2, "Nursing")])
+    expect run_after(command, input, small_sheet) == refused("in the sheet, applicant 6 has no row")
+    expect run_command("explain - --applicant 7", input: input) == refused("there's no applicant 7")
+  })
+}

@@ -20,9 +20,27 @@ sys.path.insert(0, str(Path(__file__).resolve().parent.parent / "legacy"))
 
 from admissions import fill_vacancies
 
+# Scripts get a development build, whose runtime reports any long computation on standard error.
+STALL_REPORT = re.compile(
+    r"^A task has held its core .*\n(?:  .*\n|in a task whose parent is at\n)*|^It kept that core for .*\n", re.MULTILINE
+)
 
-def run(*arguments):
-    return subprocess.run([os.environ["PROGRAM"], *arguments], check=True, stdout=subprocess.PIPE, text=True).stdout
+
+def run(command, *arguments):
+    """Checks the command's warnings, and returns its output."""
+    result = subprocess.run([os.environ["PROGRAM"], command, *arguments], capture_output=True, text=True)
+    assert result.returncode == 0, f"{command} exited with {result.returncode}:\n{result.stderr}"
+    expected = [] if command == "invent" else warnings(Path(arguments[0]).read_text())
+    assert_same_lines(STALL_REPORT.sub("", result.stderr).splitlines(), expected)
+    return result.stdout
+
+
+def warnings(source):
+    firsts = {}
+    for each in json.loads(source)["applicants"]:
+        first = firsts.setdefault((each["name"], frozenset(each["scores"].items())), each["number"])
+        if first != each["number"]:
+            yield f"admissions: applicants {first} and {each['number']} have the same name and scores"
 
 
 def assert_same_lines(printed, expected):
@@ -327,11 +345,6 @@ def prepare_round(data, sheet, rng):
 
 
 AFTER = ["intake.json", "--after", "sheet.csv"]
-
-# Scripts get a development build, whose runtime reports any long computation on standard error.
-STALL_REPORT = re.compile(
-    r"^A task has held its core .*\n(?:  .*\n|in a task whose parent is at\n)*|^It kept that core for .*\n", re.MULTILINE
-)
 
 
 def check_refusal(intake):
