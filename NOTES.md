@@ -6,7 +6,7 @@
   each old place below one as given to the ineligible.
 
 ## Rules that must always hold
-1. Nobody gets two places.
+1. Nobody gets two places. Each application number counts as one person.
 2. A reserved place goes only to someone who is eligible for it, and nobody is placed in a program
    that they didn't ask for.
 3. No program gives out more places of any kind than it has.
@@ -34,6 +34,8 @@
     has a place without a program.
 19. A sheet that `offers` printed is never refused by the checks for slips while only its replies have
     been filled in and the intake is unchanged, whatever the names.
+20. When `offers`, `explain` or `compare` succeeds, it warns of just those applicants who have exactly the
+    name and scores of an earlier one. A warning changes neither the output nor the exit code.
 
 ## Other rules
 - A reserved place that no eligible applicant wants stays empty, even while others are turned away.
@@ -74,3 +76,6 @@
   choices, and the round is refused if that would cost a holder their place.
 - Letters and the lines about lost offers name programs as the intake does, with no `'` added.
 - A bad intake is reported before a bad sheet, and a lost offer before an unknown `--applicant`.
+- For a warning, every subject counts, even one that no program weighs, and a missing score isn't a 0.
+- Warnings follow the output and cover the whole intake, even with `--applicant`. A command that fails,
+  even by losing its output, prints none.

@@ -49,6 +49,16 @@ It's JSON, as in [examples/small.json](examples/small.json). Numbers are whole, 
 
 The order of an object's keys means nothing, and nor does the order of an applicant's `categories`.
 
+Each application number counts as one person, so someone who applies twice can get two places. When
+`offers`, `explain` or `compare` succeeds, it warns on standard error of each applicant who has exactly
+the name and scores of an earlier one, whatever their choices, categories or replies:
+
+    admissions: applicants 1 and 6 have the same name and scores
+
+They might be namesakes, so the output and the exit code don't change. The lines follow the intake's
+order, and the first number is that of the first such entry. A second entry with another spelling or
+score goes unnoticed.
+
 A program ranks its applicants by their points, the weighted sum of their scores. A tie goes to the
 lower application number.
 
@@ -159,6 +169,8 @@ so an offer or a reply that's been erased from it isn't protected.
 - Each count for `compare`'s table is true of its outcome. The differences have just those whose
   places differ, once each, and say truly who is better or worse off. Anyone who had a place and has
   none now is there, as worse off.
+- The search for second entries finds just those with the name and scores of an earlier applicant, once
+  each and in the intake's order, and pairs each with the first such entry.
 
 **Checked on every run:** that the input is consistent, that Python ranks exactly those who applied
 to each program, once each, that its enrollments name applicants and places that exist, and that no
@@ -174,6 +186,7 @@ holder is left without a place.
 - Putting results into words: names, points, the CSV's rows, the table's columns, which complaints
   are printed, and the totals on the "Differences" line. So are the next sheet's `reply`, `declined`
   and `change`, a letter's last line, and that a missed minimum takes one line, with the right number.
+- That a command prints a warning for each second entry that's found, and only if it succeeds.
 - The exit codes, and that a refused round prints a line for each holder who would lose an offer.
 - That withdrawals, first replies and added places never get a round refused, and that a sheet that's
   fed back untouched gives the same places.

@@ -5,6 +5,7 @@ import ./audit { Audit }
 import ./comparison
 import ./decisions
 import ./deferred
+import ./duplicates { find_duplicates }
 import ./faithful { falls_short }
 import ./intake
 import ./invented { invent }
@@ -129,28 +130,45 @@ fn compare(season: Season) -> Text {
   comparison.text(season, before, after)
 }
 
-// Returns what the command prints.
-fn run(command: Command) -> Text {
+// What a command prints if it succeeds. The warnings go to standard error.
+data Output { text: Text, warnings: List<Text> = [] }
+
+fn with_warnings(season: Season, take text: Text) -> Output {
+  found = find_duplicates(season.intake.applicants)
+  Output { text, warnings: found.map(each => wording.duplicate(season, each)) }
+}
+
+fn run(command: Command) -> Output {
   match command {
     :offers(file, options) => {
       season = load(file)
-      offer_list.text(
+      text = offer_list.text(
         season,
         run_round(season, options.after),
         has_replies: options.after is not none,
       )
+      with_warnings(season, text)
     }
     :explain(file, options) => {
       season = load(file)
-      explain(season, run_round(season, options.after), options.applicant)
+      text = explain(season, run_round(season, options.after), options.applicant)
+      with_warnings(season, text)
     }
-    :compare(file) => compare(load(file))
-    :invent(options) => invent(options.applicants, options.programs, options.seed).to_json()
+    :compare(file) => {
+      season = load(file)
+      with_warnings(season, compare(season))
+    }
+    :invent(options) => Output {
+      text: invent(options.applicants, options.programs, options.seed).to_json(),
+    }
   }
 }
 
+fn report(message: Str) { Log.line("admissions: {system.unquoted_line(message)}") }
+
 fn report_error(exit_code: u8, message: Str) -> u8 {
-  io.report(exit_code, "admissions: {system.unquoted_line(message)}")
+  report(message)
+  exit_code
 }
 
 fn main() -> u8 {
@@ -163,15 +181,17 @@ fn main() -> u8 {
       NoSuchApplicant(error) => report_error(2, "there's no applicant {error.number}")
       OldModuleError(error) => report_error(1, "the old module {error.message}")
       RoundRefused(error) => {
-        for message in error.messages { _ = report_error(4, message) }
+        for message in error.messages { report(message) }
         4
       }
     }
   }
 
-  io.with_stdout(add => add(output)) catch e {
+  io.with_stdout(add => add(output.text)) catch e {
     return report_error(3, "the output is incomplete: {e}")
   }
+
+  for warning in output.warnings { report(warning) }
 
   0
 }

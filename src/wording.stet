@@ -1,6 +1,7 @@
 // Phrases for reports. People count ranks and choices from 1.
 import big
 import ./decisions { Rejection }
+import ./duplicates { Duplicate }
 import ./old_module { Ranked }
 import ./round { Loss }
 import ./season { Season }
@@ -72,4 +73,10 @@ pub fn reason(season: Season, applicant: Size, rejection: Rejection) -> Text {
 pub fn loss(season: Season, lost: Loss) -> Text {
   number = season.intake.applicants[lost.applicant].number
   "applicant {number} would lose the offer of {season.intake.programs[lost.program].name}"
+}
+
+pub fn duplicate(season: Season, pair: Duplicate) -> Text {
+  first = season.intake.applicants[pair.first].number
+  later = season.intake.applicants[pair.later].number
+  "applicants {first} and {later} have the same name and scores"
 }
