@@ -763,7 +763,8 @@ test "the old rounds ignore minimums, and compare reports each place below one" 
     Applicants wrongly passed over               1                    0
 
     Old rounds: the rules are broken
-      Dev (no. 4) isn't eligible for Nursing (choice 1), rural place
+      Dev (no. 4) isn't eligible for Nursing (choice 1), at rank 4 with 125 points:
+        the minimum was 130 points
       Ben (no. 2) was passed over for Nursing (choice 1), at rank 2 with 165 points:
         the last general place went to rank 3 with 145 points
 
