@@ -784,6 +784,31 @@ test "the old rounds ignore minimums, and compare reports each place below one" 
   })
 }
 
+// Everyone chose Nursing, and only Dev and Eli are rural.
+test "compare blames the minimum exactly when it's missed, whoever holds whichever place" {
+  minimum = each(125, 126, 165, 186)
+  season = Season.of(intake.parse(small_with_minimums([("Nursing", "{minimum}")])))
+  for at, points in [185, 165, 145, 125, 125] {
+    number = at + 1
+    for is_rural in [false, true] {
+      category: Text? = if is_rural { "rural" } else { none }
+      OldModule.fill_vacancies.answer_next(:ok([
+        Enrollment { number, program: "Nursing", category },
+      ]))
+      choice = if number == 1 { 2 } else { 1 }
+      (_, blame) = compare(season).cut_text("isn't eligible for Nursing (choice {choice}), ")
+      if points < minimum {
+        reason = "at rank {number} with {points} points:\n    the minimum was {minimum} points\n"
+        expect blame?.starts_with(reason) == true
+      } else if is_rural and number < 4 {
+        expect blame?.starts_with("rural place\n") == true
+      } else {
+        expect blame is none
+      }
+    }
+  }
+}
+
 test "a letter gives one line for a missed minimum, and none for one that's reached"
     with scenarios {
   input = small_with_minimums([("Medicine", "0"), ("Nursing", "145")])

@@ -232,10 +232,14 @@ def complaints(intake, outcome):
 
 
 def ineligible(intake, outcome):
-    """The report's line for each place that's below a minimum, in the outcome's order."""
+    """The report's lines for each place that's below a minimum, in the outcome's order."""
     applicants = {each["number"]: each for each in intake.applicants}
     return [
-        f"  {person(applicants[number])} isn't eligible for {place(applicants[number], outcome)}"
+        [
+            f"  {person(applicants[number])} isn't eligible for {choice(applicants[number], program)}, "
+            f"at {standing(*intake.standings[program, number])}:",
+            f"    the minimum was {with_unit(intake.minimums[program])}",
+        ]
         for number, (program, _) in outcome.items()
         if intake.misses_minimum(applicants[number], program)
     ]
@@ -277,7 +281,7 @@ def check_comparison(intake, new, printed):
         *(f"{label:34}  {left:>10}  {right:>19}" for label, left, right in rows),
         "",
         "Old rounds: the rules are broken",
-        *ineligible(intake, old),
+        *itertools.chain.from_iterable(ineligible(intake, old)),
         *itertools.chain.from_iterable(complaints(intake, old).values()),
         "",
         "Deferred acceptance: every rule is kept",
