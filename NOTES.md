@@ -1,9 +1,7 @@
 # Notes
 
 ## Open questions
-- Should the old rounds in `compare` obey minimums? The old module knows nothing of them, and rule 7
-  keeps its outcome unchanged. So for now `compare` judges both outcomes by the minimums, and reports
-  each old place below one as given to the ineligible.
+None. REVIEWS.md lists the gaps that the owner has chosen to leave.
 
 ## Rules that must always hold
 1. Nobody gets two places. Each application number counts as one person.
@@ -54,6 +52,8 @@
   9,223,372,036,854,775,807.
 - A held offer is no exception to a minimum. If a new minimum or a corrected score puts a holder below
   it, the round is refused, unless they move up to a better choice.
+- If an old place is both below a minimum and in a category that its holder isn't in, `compare` gives only
+  the minimum.
 - An explanation covers only the open choices above the applicant's place, and names nobody else.
 - A whole file is refused for an unknown field, program or category, a repeated program, application
   number or choice, a missing score that a chosen program weighs, a category called "general", or a

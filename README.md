@@ -71,7 +71,8 @@ keep their rank, and their other choices count as usual. Their letter gives that
         the minimum was 130 points
 
 The old rounds know nothing of minimums. `compare` counts each place that they give below one under
-"Places given to the ineligible", and someone who loses such a place may be listed as worse off.
+"Places given to the ineligible", and gives its holder's points and the minimum. Someone who loses such
+a place may be listed as worse off.
 
 ## Later rounds
 Add a `reply` column to the CSV that `offers` printed, fill it in, and give it to `offers` or `explain`.
@@ -165,7 +166,8 @@ so an offer or a reply that's been erased from it isn't protected.
   If they missed that program's minimum, that's the only reason found, and it's found for nobody else.
 - The check of an outcome, old or new, passes exactly when nobody has several places, has one that
   they aren't eligible for or was passed over, and no capacity is exceeded. It lists each such breach
-  once, and nothing else. It doesn't judge the order of kinds of place.
+  once, and nothing else. It doesn't judge the order of kinds of place. Where `compare` reports an
+  ineligible holder, it gives a minimum as the reason exactly when they missed that program's.
 - Each count for `compare`'s table is true of its outcome. The differences have just those whose
   places differ, once each, and say truly who is better or worse off. Anyone who had a place and has
   none now is there, as worse off.
@@ -195,8 +197,8 @@ holder is left without a place.
   improved by misstating one's choices.
 - That nothing printed changes if any object's keys, or an applicant's categories, are reordered.
 
-test/end_to_end.py works out every line of `offers`, `explain` and `compare` for itself, and compares
-them with the built program's. It does that for 50,000 invented applicants, and for 5,000 with many
-ties, shuffled application numbers and categories, and programs that have no places of some kinds.
-A third intake is like the second, with minimums that some reach exactly or miss by a point. It takes
-the first through one later round and the others through four, and each through a refusal.
+test/end_to_end.py works out every line of `offers`, `explain` and `compare` for itself, including the
+warnings, and compares them with the built program's. It does that for 50,000 invented applicants, and
+for 5,000 with many ties, shuffled application numbers and categories, and programs that have no places
+of some kinds. A third intake is like the second, with minimums that some reach exactly or miss by a
+point. It takes the first through one later round and the others through four, and each through a refusal.

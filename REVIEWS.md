@@ -1,4 +1,6 @@
 # Reviews
+Since these reviews, gaps 1, 2, 5, 9 and 10 have been dealt with, within the limits that README.md gives.
+The owner has chosen to leave the others as they are.
 
 ## 2027-01-08, at 207e1be: no bug found
 Tried on the built program:

@@ -1,10 +1,12 @@
 // What `admissions compare` prints: the audit of each outcome, and whose place differs.
 import unicode
 import ./audit { Audit }
-import ./decisions { is_justified_complaint }
+import ./decisions { Rejection, is_justified_complaint }
 import ./differences { Change, find_differences }
+import ./faithful { falls_short }
 import ./market { Market }
 import ./optimal { is_optimal }
+import ./rules { Admission }
 import ./season { Season }
 import ./totals { Measure }
 import ./wording
@@ -53,10 +55,7 @@ fn breaches(season: Season, title: Str, audit: Audit) -> Text {
     lines.add("  {wording.person(season, applicant)} has several places: {places}\n")
   }
 
-  for held in audit.ineligible {
-    place = wording.places(season, held.applicant, [held.quota])
-    lines.add("  {wording.person(season, held.applicant)} isn't eligible for {place}\n")
-  }
+  for held in audit.ineligible { lines.add(ineligibility(season, held)) }
 
   for quota in audit.overfilled {
     limit = season.market.quotas[quota].places.with_noun("{season.place_kind(quota)} place")
@@ -73,6 +72,22 @@ fn breaches(season: Season, title: Str, audit: Audit) -> Text {
   }
 
   lines
+}
+
+fn ineligibility(season: Season, held: Admission) -> Text {
+  // The minimum is given as the reason exactly when the holder missed it.
+  spec program = season.market.quotas[held.quota].program
+  claim falls_short(season.intake, season.ranked, held.applicant, program)
+    == any wording.reason(_, _, given) returned _ { given.reason == :below_minimum }
+
+  opening = "  {wording.person(season, held.applicant)} isn't eligible for"
+  if not season.market.misses_minimum(held.applicant, held.quota) {
+    return "{opening} {wording.places(season, held.applicant, [held.quota])}\n"
+  }
+
+  attempt = wording.attempt(season, held.applicant, held.quota)
+  rejection = Rejection { quota: held.quota, reason: :below_minimum }
+  "{opening} {attempt}:\n    {wording.reason(season, held.applicant, rejection)}\n"
 }
 
 fn changes(season: Season, before: Audit, after: Audit) -> Text {
