@@ -99,8 +99,9 @@ would leave a holder without a place, the command only lists those holders, on s
 That goes for a new minimum too.
 
 The sheet needs the columns `number`, `program` and `reply`, and one row for each applicant, even a
-late one. Keep `declined` too, or programs that were given up open again. Other columns are ignored,
-and the order of rows and columns doesn't matter. Leave any `'` that's in front of a name.
+late one. Keep `declined` too, or programs that were given up open again. `name` and `place` are only
+checked, other columns are ignored, and the order of rows and columns doesn't matter. Leave any `'` that's
+in front of a name.
 
 To catch slips, `offers` and `explain` refuse a sheet that has any of these:
 - A `name` that isn't exactly what `offers` would print for that row's number. So a name that's
@@ -167,7 +168,8 @@ so an offer or a reply that's been erased from it isn't protected.
 - The check of an outcome, old or new, passes exactly when nobody has several places, has one that
   they aren't eligible for or was passed over, and no capacity is exceeded. It lists each such breach
   once, and nothing else. It doesn't judge the order of kinds of place. Where `compare` reports an
-  ineligible holder, it gives a minimum as the reason exactly when they missed that program's.
+  ineligible holder, it picks the minimum as the reason exactly when they missed that program's. That
+  the reason is then printed is only tested.
 - Each count for `compare`'s table is true of its outcome. The differences have just those whose
   places differ, once each, and say truly who is better or worse off. Anyone who had a place and has
   none now is there, as worse off.
