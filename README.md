@@ -27,6 +27,8 @@ choices left. One applicant's explanation looks like this:
 
 The CSV is plain UTF-8, with no byte-order mark. To use it in a spreadsheet, import it as UTF-8, with
 the application numbers as text. If you just open it, accents may be garbled and long numbers rounded.
+A name gets a `'` wherever a spreadsheet might start a formula, which can be in front of it or inside it.
+So `=Ana` is printed as `'=Ana`, and `a;=b` as `a;'=b`.
 
 The command exits with 0 even if `compare` finds breaches, with 1 if the old module fails or crashes,
 with 2 for wrong input or options, with 3 if output was lost, and with 4 if a later round would take
@@ -100,8 +102,8 @@ That goes for a new minimum too.
 
 The sheet needs the columns `number`, `program` and `reply`, and one row for each applicant, even a
 late one. Keep `declined` too, or programs that were given up open again. `name` and `place` are only
-checked, other columns are ignored, and the order of rows and columns doesn't matter. Leave any `'` that's
-in front of a name.
+checked, other columns are ignored, and the order of rows and columns doesn't matter. Leave each `'` that
+`offers` added to a name.
 
 To catch slips, `offers` and `explain` refuse a sheet that has any of these:
 - A `name` that isn't exactly what `offers` would print for that row's number. So a name that's
