@@ -3,95 +3,10 @@ import json { Tree }
 import random { Rng }
 import sim
 import server/scenarios { CommandResult, run_command, write_file }
+import ./command_tests/helpers { printed, refused, with_tool }
 import ./intake { Applicant, Intake }
 import ./old_module { Enrollment, OldModule }
 import ./samples { small, small_season }
-
-fn with_tool(scene: fn()) {
-  scenarios.run(main, autostart: false, files: [("small.json", small.utf8_lossy())], scene)
-}
-
-fn printed(lines: Str) -> CommandResult { CommandResult { stdout: "{lines}\n" } }
-
-fn refused(message: Str) -> CommandResult {
-  CommandResult { exit_code: 2, stderr: "admissions: {message}\n" }
-}
-
-test "offers lists everyone" with scenarios {
-  expected = """
-    number,name,program,place
-    1,Ana,Medicine,general
-    2,Ben,Nursing,general
-    3,Cleo,History,general
-    4,Dev,Nursing,rural
-    5,Eli,,
-    """
-  with_tool(() => {
-    expect run_command("offers small.json") == printed(expected)
-    expect run_command("offers -", input: small) == printed(expected)
-    expect run_command("offers -", input: small.replace("Ana", "=1+1")).stdout.contains("'=1+1")
-  })
-}
-
-test "input that's missing or wrong is refused" with scenarios {
-  with_tool(() => {
-    expect run_command("offers x") == refused(`"x": no such file or folder`)
-    expect run_command("offers -", input: small.replace(`["Nursing"]`, `["Law"]`))
-      == refused("applicant 4 chooses an unknown program: Law")
-    expect run_command("offers -", input: small[..100]).exit_code == 2
-  })
-}
-
-test "the list of categories can't name one twice" with scenarios {
-  command = each("offers", "explain", "compare")
-  input = concat([
-    `{"categories": ["rural", "veteran", "rural"], "programs": [`,
-    `{"name": "Law", "weights": {"essay": 1}, "general": 1, "reserved": {"rural": 1}}],`,
-    `"applicants": [`,
-    `{"number": 1, "name": "Ana", "scores": {"essay": 10, "math": 99}, "choices": ["Law"]},`,
-    `{"number": 2, "name": "Ben", "scores": {"essay": 99, "math": 10}, "choices": ["Law"]}]}`,
-  ])
-  with_tool(() => {
-    expect run_command("{command} -", input: input) == refused("category rural appears twice")
-  })
-}
-
-test "explain gives each applicant the cutoffs that they missed" with scenarios {
-  expected = """
-    Ana (no. 1): Medicine (choice 1), general place
-
-    Ben (no. 2): Nursing (choice 1), general place
-
-    Cleo (no. 3): History (choice 2), general place
-      Not admitted to Nursing (choice 1), at rank 3 with 145 points:
-        the general cutoff was rank 2 with 165 points
-
-    Dev (no. 4): Nursing (choice 1), rural place
-
-    Eli (no. 5): no place
-      Not admitted to Nursing (choice 1), at rank 5 with 125 points:
-        the general cutoff was rank 2 with 165 points
-        the rural cutoff was rank 4 with 125 points (a tie goes to the lower application number)
-      Not admitted to History (choice 2), at rank 3 with 60 points:
-        the general cutoff was rank 2 with 70 points
-    """
-  with_tool(() => {
-    expect run_command("explain small.json") == printed(expected)
-  })
-}
-
-test "explain can pick one applicant" with scenarios {
-  closed = small.replace(`"general": 1}`, `"general": 0}`)
-  expected = """
-    Ana (no. 1): Nursing (choice 2), general place
-      Not admitted to Medicine (choice 1), at rank 1 with 280 points:
-        there are no general places
-    """
-  with_tool(() => {
-    expect run_command("explain - --applicant 1", input: closed) == printed(expected)
-    expect run_command("explain small.json --applicant 6") == refused("there's no applicant 6")
-  })
-}
 
 test "compare finds whom the old rounds passed over" with scenarios {
   expected = """
@@ -215,29 +130,6 @@ test "whichever call Python dies in, the old module is blamed" with scenarios {
       }
     })
   }
-}
-
-test "the largest numbers are exact, and an applicant may choose nothing" with scenarios {
-  input = concat([
-    `{"programs": [{"name": "Law", "weights": {"x": MAX}, "general": 0},`,
-    `{"name": "Art", "weights": {"y": 1}, "general": 0},`,
-    `{"name": "Música", "weights": {"y": 1}, "general": MAX}], "applicants": [`,
-    `{"number": 0, "name": "Al", "scores": {}, "choices": []},`,
-    `{"number": MAX, "name": "Zoë", "scores": {"x": MAX, "y": 1},`,
-    `"choices": ["Law", "Art", "Música"]}]}`,
-  ]).replace("MAX", "{Int.max_value()}")
-  expected = """
-    Al (no. 0): no place
-
-    Zoë (no. 9223372036854775807): Música (choice 3), general place
-      Not admitted to Law (choice 1), at rank 1 with 85070591730234615847396907784232501249 points:
-        there are no general places
-      Not admitted to Art (choice 2), at rank 1 with 1 point:
-        there are no general places
-    """
-  with_tool(() => {
-    expect run_command("explain -", input: input) == printed(expected)
-  })
 }
 
 // The next three write JSON, and take their lists and objects as JSON too.
@@ -406,38 +298,6 @@ test "no command cares about the order of any keys, or of an applicant's categor
       expect result.exit_code == 0
       expect run_command(command, input: shuffled) == result
     }
-  })
-}
-
-// Ana has the lower number, and Ben the better essay.
-const ana_and_ben: List<Text> = [
-  `{"number": 1, "name": "Ana", "scores": {"essay": 10, "math": 99}, "choices": ["Law"]}`,
-  `{"number": 2, "name": "Ben", "scores": {"essay": 99, "math": 10}, "choices": ["Law"]}`,
-]
-
-test "a program that weighs nothing is refused" with scenarios {
-  command = each("offers", "explain", "compare")
-  input = intake_file("[]", [`{"name": "Law", "weights": {}, "general": 1}`], ana_and_ben)
-  with_tool(() => {
-    expect run_command("{command} -", input: input) == refused("program Law has no weight above 0")
-  })
-}
-
-test "weights that are all 0 are refused, even with no places or applicants" with scenarios {
-  command = each("offers", "explain", "compare")
-  history = `{"name": "History", "weights": {"essay": 0, "math": 0}, "general": 0}`
-  input = intake_file("[]", [essay_program("Law", 1, `{}`), history], ana_and_ben)
-  with_tool(() => {
-    expect run_command("{command} -", input: input)
-      == refused("program History has no weight above 0")
-  })
-}
-
-test "a weight of 0 beside a positive one is fine" with scenarios {
-  law = `{"name": "Law", "weights": {"math": 0, "essay": 1}, "general": 1}`
-  with_tool(() => {
-    expect run_command("offers -", input: intake_file("[]", [law], ana_and_ben))
-      == printed("number,name,program,place\n1,Ana,,\n2,Ben,Law,general")
   })
 }
 
