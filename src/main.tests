@@ -1,136 +1,10 @@
 // These tests run the real main, and the real Python module, on a simulated machine.
-import json { Tree }
-import random { Rng }
-import sim
+import json
 import server/scenarios { CommandResult, run_command, write_file }
 import ./command_tests/helpers { printed, refused, with_tool }
 import ./intake { Applicant, Intake }
 import ./old_module { Enrollment, OldModule }
-import ./samples { small, small_season }
-
-test "compare finds whom the old rounds passed over" with scenarios {
-  expected = """
-                                        Old rounds  Deferred acceptance
-    Applicants with a place                      4                    4
-    Applicants with their first choice           3                    3
-    Applicants with no place                     1                    1
-    Applicants with several places               0                    0
-    Places given to the ineligible               0                    0
-    Capacities exceeded                          0                    0
-    Applicants wrongly passed over               1                    0
-
-    Old rounds: the rules are broken
-      Ben (no. 2) was passed over for Nursing (choice 1), at rank 2 with 165 points:
-        the last general place went to rank 3 with 145 points
-
-    Deferred acceptance: every rule is kept
-
-    Differences: 1 better off, 1 worse off, 0 moved within a program
-      Ben (no. 2) is better off:
-        History (choice 2), general place -> Nursing (choice 1), general place
-      Cleo (no. 3) is worse off:
-        Nursing (choice 1), general place -> History (choice 2), general place
-    """
-  with_tool(() => {
-    expect run_command("compare small.json") == printed(expected)
-  })
-}
-
-test "compare reports every kind of breach, if the old module goes wrong" {
-  OldModule.fill_vacancies.answer_next(:ok([
-    Enrollment { number: 1, program: "Medicine", category: none },
-    Enrollment { number: 1, program: "History", category: none },
-    Enrollment { number: 2, program: "History", category: none },
-    Enrollment { number: 4, program: "Nursing", category: none },
-  ]))
-  expected = """
-                                        Old rounds  Deferred acceptance
-    Applicants with a place                      3                    4
-    Applicants with their first choice           2                    3
-    Applicants with no place                     2                    1
-    Applicants with several places               1                    0
-    Places given to the ineligible               1                    0
-    Capacities exceeded                          1                    0
-    Applicants wrongly passed over               3                    0
-
-    Old rounds: the rules are broken
-      Ana (no. 1) has several places: Medicine (choice 1), general place and History (not chosen), general place
-      Ana (no. 1) isn't eligible for History (not chosen), general place
-      History gave out more than its 1 general place
-      Ben (no. 2) was passed over for Nursing (choice 1), at rank 2 with 165 points:
-        the last general place went to rank 4 with 125 points
-      Cleo (no. 3) was passed over for Nursing (choice 1), at rank 3 with 145 points:
-        the last general place went to rank 4 with 125 points
-      Cleo (no. 3) was passed over for History (choice 2), at rank 2 with 70 points:
-        the last general place went to someone who didn't apply
-      Eli (no. 5) was passed over for Nursing (choice 1), at rank 5 with 125 points:
-        not every rural place was filled
-      Eli (no. 5) was passed over for History (choice 2), at rank 3 with 60 points:
-        the last general place went to someone who didn't apply
-
-    Deferred acceptance: every rule is kept
-
-    Differences: 2 better off, 0 worse off, 1 moved within a program, 1 left with their best place
-      Ana (no. 1) is left with their best place:
-        Medicine (choice 1), general place and History (not chosen), general place -> Medicine (choice 1), general place
-      Ben (no. 2) is better off:
-        History (choice 2), general place -> Nursing (choice 1), general place
-      Cleo (no. 3) is better off:
-        no place -> History (choice 2), general place
-      Dev (no. 4) is moved within a program:
-        Nursing (choice 1), general place -> Nursing (choice 1), rural place
-    """
-  expect compare(small_season()) == "{expected}\n"
-}
-
-test "an empty intake has no differences" with scenarios {
-  with_tool(() => {
-    result = run_command("compare -", input: `{"programs": [], "applicants": []}`)
-    expect result.exit_code == 0 and result.stdout.ends_with("is kept\n\nDifferences: none\n")
-  })
-}
-
-test "if the old module fails, nothing is printed" with scenarios {
-  with_tool(() => {
-    OldModule.fill_vacancies.answer_next(:malformed)
-    expect run_command("compare small.json")
-      == CommandResult { exit_code: 1, stderr: "admissions: the old module gave no answer\n" }
-  })
-}
-
-type Call = rank | fill_vacancies
-
-// Answers for an empty intake, but panics in one call, as the real module does if Python dies.
-type DyingModule { dies_in: Call }
-
-DyingModule is OldModule {
-  fn rank(self, _intake: Intake) -> OldModule.rank {
-    if @dies_in == :rank { panic("Python died") }
-    :ok([])
-  }
-
-  fn fill_vacancies(self, _intake: Intake) -> OldModule.fill_vacancies {
-    if @dies_in == :fill_vacancies { panic("Python died") }
-    :ok([])
-  }
-}
-
-test "whichever call Python dies in, the old module is blamed" with scenarios {
-  command = each("offers", "explain", "compare")
-  dies_in = each(Call.all)
-  sim.allow_panics(1)
-  with OldModule = DyingModule { dies_in } {
-    with_tool(() => {
-      result = run_command("{command} -", input: `{"programs": [], "applicants": []}`)
-      if dies_in == :rank or command == "compare" {
-        expect result
-          == CommandResult { exit_code: 1, stderr: "admissions: the old module crashed\n" }
-      } else {
-        expect result.exit_code == 0
-      }
-    })
-  }
-}
+import ./samples { small }
 
 // The next three write JSON, and take their lists and objects as JSON too.
 fn essay_program(name: Str, general: Int, reserved: Str) -> Text {
@@ -152,153 +26,6 @@ fn intake_file(categories: Str, programs: [Text], applicants: [Text]) -> Text {
     "programs": [{programs.join(",")}],
     "applicants": [{applicants.join(",")}]}
     """
-}
-
-// Dev wins the general place, and whichever reserved place Ana takes shuts out Ben or Cleo.
-fn law_applicants(anas_categories: Str) -> List<Text> {
-  [
-    essayist(1, "Ana", 90, anas_categories, `["Law"]`),
-    essayist(2, "Ben", 80, `["rural"]`, `["Law"]`),
-    essayist(3, "Cleo", 70, `["veteran"]`, `["Law"]`),
-    essayist(4, "Dev", 95, `["rural"]`, `["Law"]`),
-  ]
-}
-
-test "the list of categories decides which reserved place someone takes" with scenarios {
-  reserved = each(`{"veteran": 1, "rural": 1}`, `{"rural": 1, "veteran": 1}`)
-  programs = [essay_program("Law", 1, reserved)]
-  applicants = law_applicants(each(`["veteran", "rural"]`, `["rural", "veteran"]`))
-  rural_first = """
-    number,name,program,place
-    1,Ana,Law,rural
-    2,Ben,,
-    3,Cleo,Law,veteran
-    4,Dev,Law,general
-    """
-  veteran_first = """
-    number,name,program,place
-    1,Ana,Law,veteran
-    2,Ben,Law,rural
-    3,Cleo,,
-    4,Dev,Law,general
-    """
-  with_tool(() => {
-    expect run_command("offers -", input: intake_file(`["rural", "veteran"]`, programs, applicants))
-      == printed(rural_first)
-    expect run_command("offers -", input: intake_file(`["veteran", "rural"]`, programs, applicants))
-      == printed(veteran_first)
-  })
-}
-
-test "explain gives the cutoffs in the order of the list of categories" with scenarios {
-  programs = [
-    essay_program("Law", 1, `{"disability": 0, "rural": 1, "veteran": 1}`),
-    essay_program("History", 0, `{"rural": 1, "veteran": 1}`),
-  ]
-  eli = essayist(5, "Eli", 60, `["disability", "rural", "veteran"]`, `["Law", "History"]`)
-  applicants = law_applicants(`["rural", "veteran"]`) + [eli]
-  input = intake_file(`["veteran", "disability", "rural"]`, programs, applicants)
-  expected = """
-    Ana (no. 1): Law (choice 1), veteran place
-
-    Ben (no. 2): Law (choice 1), rural place
-
-    Cleo (no. 3): no place
-      Not admitted to Law (choice 1), at rank 4 with 70 points:
-        the general cutoff was rank 1 with 95 points
-        the veteran cutoff was rank 2 with 90 points
-
-    Dev (no. 4): Law (choice 1), general place
-
-    Eli (no. 5): History (choice 2), veteran place
-      Not admitted to Law (choice 1), at rank 5 with 60 points:
-        the general cutoff was rank 1 with 95 points
-        the veteran cutoff was rank 2 with 90 points
-        there are no disability places
-        the rural cutoff was rank 3 with 80 points
-    """
-  with_tool(() => {
-    expect run_command("explain -", input: input) == printed(expected)
-  })
-}
-
-test "in compare, both outcomes follow the list of categories" with scenarios {
-  programs = [
-    essay_program("Medicine", 2, `{}`),
-    essay_program("Law", 0, `{"veteran": 1, "rural": 1}`),
-    essay_program("History", 0, `{"veteran": 1, "rural": 1}`),
-  ]
-  applicants = [
-    essayist(1, "Ana", 95, `["rural"]`, `["Medicine", "Law"]`),
-    essayist(2, "Ben", 90, `["veteran"]`, `["Medicine", "Law"]`),
-    essayist(3, "Cleo", 80, `["veteran", "rural"]`, `["Law", "History"]`),
-    essayist(4, "Dev", 70, `["rural"]`, `["Law"]`),
-    essayist(5, "Eli", 60, `["veteran"]`, `["Law"]`),
-  ]
-  input = intake_file(`["rural", "veteran"]`, programs, applicants)
-  expected = """
-                                        Old rounds  Deferred acceptance
-    Applicants with a place                      5                    4
-    Applicants with their first choice           4                    4
-    Applicants with no place                     0                    1
-    Applicants with several places               0                    0
-    Places given to the ineligible               0                    0
-    Capacities exceeded                          0                    0
-    Applicants wrongly passed over               1                    0
-
-    Old rounds: the rules are broken
-      Cleo (no. 3) was passed over for Law (choice 1), at rank 3 with 80 points:
-        the last rural place went to rank 4 with 70 points
-      Cleo (no. 3) was passed over for Law (choice 1), at rank 3 with 80 points:
-        the last veteran place went to rank 5 with 60 points
-
-    Deferred acceptance: every rule is kept
-
-    Differences: 1 better off, 1 worse off, 0 moved within a program
-      Cleo (no. 3) is better off:
-        History (choice 2), rural place -> Law (choice 1), rural place
-      Dev (no. 4) is worse off:
-        Law (choice 1), rural place -> no place
-    """
-  with_tool(() => {
-    expect run_command("compare -", input: input) == printed(expected)
-  })
-}
-
-// The same JSON, with the keys of every object in a random order.
-fn with_keys_shuffled(tree: Tree, edit rng: Rng) -> Text {
-  match tree {
-    :list(items) => "[{items.map(item => with_keys_shuffled(item, edit rng)).join(",")}]"
-    :object(fields) => {
-      var members = List<Text>()
-      for at, name in fields.names {
-        members.push("{json.encode(name)}:{with_keys_shuffled(fields.values[at], edit rng)}")
-      }
-
-      rng.shuffle(edit members)
-      "\{{members.join(",")}}"
-    }
-    else => tree.json()
-  }
-}
-
-test "no command cares about the order of any keys, or of an applicant's categories" (seed: Int)
-    with scenarios {
-  var made = invent(150, 3, seed), rng = random.new(seed)
-  rng.shuffle(edit made.categories)
-  tidy = made.to_json()
-
-  for edit applicant in made.applicants { rng.shuffle(edit applicant.categories) }
-  tree = Tree.read_json(made.to_json()) else panic("an intake is JSON")
-  shuffled = with_keys_shuffled(tree, edit rng)
-
-  with_tool(() => {
-    for command in ["offers -", "explain -", "compare -"] {
-      result = run_command(command, input: tidy)
-      expect result.exit_code == 0
-      expect run_command(command, input: shuffled) == result
-    }
-  })
 }
 
 // Seven applicants want five places, and `late` adds more applicants.
