@@ -1,6 +1,6 @@
 // What the tests in this folder share. They run the real main, and the real Python module, on a
 // simulated machine. Each file has one subject, and begins with any samples that only it needs.
-import server/scenarios { CommandResult, run_command }
+import server/scenarios { CommandResult, run_command, write_file }
 import ../intake { Applicant, Intake, Name, Program, Whole }
 import ../main
 import ../samples { small }
@@ -16,12 +16,24 @@ pub fn run_on(command: Str, input: Intake) -> CommandResult {
   run_command("{command} -", input: input.to_json())
 }
 
+pub fn run_after(command: Str, input: Intake, sheet: [u8]) -> CommandResult {
+  write_file("sheet.csv", sheet)
+  run_command("{command} - --after sheet.csv", input: input.to_json())
+}
+
 // ## How a command ends
 
 pub fn printed(lines: Str) -> CommandResult { CommandResult { stdout: "{lines}\n" } }
 
 pub fn refused(message: Str) -> CommandResult {
   CommandResult { exit_code: 2, stderr: "admissions: {message}\n" }
+}
+
+pub fn offers_lost(losses: [(Int, Str)]) -> CommandResult {
+  lines = losses.map(
+    ((number, program)) => "admissions: applicant {number} would lose the offer of {program}\n"
+  )
+  CommandResult { exit_code: 4, stderr: lines.join("") }
 }
 
 // ## Building an intake
@@ -57,4 +69,26 @@ pub fn applicant(
 // The scores of someone who only wrote an essay, which is all that `program` weighs by default.
 pub fn essay(score: Whole) -> List<(Name, Whole)> { [("essay", score)] }
 
+// ## The small example
+
 pub fn small_intake() -> Intake { intake.parse(small) }
+
+pub fn small_with_minimums(minimums: [(Str, Int)]) -> Intake {
+  var input = small_intake()
+  for (name, minimum) in minimums {
+    edit named = input.programs.first_where(each => each.name == name) else panic("no such program")
+    named.minimum = minimum
+  }
+
+  input
+}
+
+// The small example's first offers, with no replies yet.
+pub const small_sheet = """
+  number,name,program,place,reply
+  1,Ana,Medicine,general,
+  2,Ben,Nursing,general,
+  3,Cleo,History,general,
+  4,Dev,Nursing,rural,
+  5,Eli,,,
+  """
