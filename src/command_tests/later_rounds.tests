@@ -217,3 +217,29 @@ test "a letter names an earlier declined program only if there's no other reply"
       == printed("Ben (no. 2): {letter}")
   })
 }
+
+test "someone who backs out has to withdraw, since declining reopens their better choices"
+    with scenarios {
+  // Cleo accepted History on the sheet before, which let Dev and Eli have Nursing.
+  declines = """
+    number,name,program,place,reply,declined,change
+    1,Ana,Medicine,general,,,
+    2,Ben,,,withdraw,,
+    3,Cleo,History,general,decline,,
+    4,Dev,Nursing,general,,,
+    5,Eli,Nursing,rural,,,new
+    """
+  expected = """
+    number,name,program,place,reply,declined,change
+    1,Ana,Medicine,general,,,
+    2,Ben,,,withdraw,,
+    3,Cleo,,,withdraw,,
+    4,Dev,Nursing,general,,,
+    5,Eli,Nursing,rural,,,
+    """
+  with_tool(() => {
+    expect run_after("offers", small_intake(), declines) == offers_lost([(5, "Nursing")])
+    expect run_after("offers", small_intake(), declines.replace(",decline,", ",withdraw,"))
+      == printed(expected)
+  })
+}

@@ -3,7 +3,8 @@ import server/scenarios { run_command }
 import ../intake { Intake, Name }
 import ../old_module { Enrollment, OldModule }
 import ./helpers {
-  applicant, offers_lost, printed, program, run_after, run_on, small_with_minimums, with_tool,
+  applicant, offers_lost, printed, program, run_after, run_on, small_sheet, small_with_minimums,
+  with_tool,
 }
 
 const ben_withdraws =
@@ -65,6 +66,28 @@ test "a round is refused if a holder misses a new minimum, unless they move up" 
   with_tool(() => {
     expect run_after(command, input, cleo_accepts) == offers_lost([(3, "History")])
     expect run_after("offers", input, ben_withdraws).stdout.contains("3,Cleo,Nursing,general,,,up")
+  })
+}
+
+test "a holder who moves up from below a new minimum leaves that place empty" with scenarios {
+  rows = small_sheet.replace("Ben,Nursing,general,", "Ben,Nursing,general,withdraw")
+  expected = """
+    number,name,program,place,reply,declined,change
+    1,Ana,Medicine,general,,,
+    2,Ben,,,withdraw,,
+    3,Cleo,Nursing,general,,,up
+    4,Dev,Nursing,rural,,,
+    5,Eli,,,,,
+    """
+  with_tool(() => {
+    expect run_after("offers", small_with_minimums([("History", 71)]), rows) == printed(expected)
+  })
+}
+
+test "an offer that's lost to a minimum is reported before an unknown applicant" with scenarios {
+  input = small_with_minimums([("Nursing", 130)])
+  with_tool(() => {
+    expect run_after("explain --applicant 6", input, small_sheet) == offers_lost([(4, "Nursing")])
   })
 }
 
@@ -254,5 +277,39 @@ test "compare blames the minimum exactly when it's missed, whoever holds whichev
         }
       }
     }
+  })
+}
+
+test "compare lists the places below a minimum in the order that they were given" with scenarios {
+  expected = """
+                                        Old rounds  Deferred acceptance
+    Applicants with a place                      4                    3
+    Applicants with their first choice           3                    2
+    Applicants with no place                     1                    2
+    Applicants with several places               0                    0
+    Places given to the ineligible               2                    0
+    Capacities exceeded                          0                    0
+    Applicants wrongly passed over               1                    0
+
+    Old rounds: the rules are broken
+      Dev (no. 4) isn't eligible for Nursing (choice 1), at rank 4 with 125 points:
+        the minimum was 150 points
+      Cleo (no. 3) isn't eligible for Nursing (choice 1), at rank 3 with 145 points:
+        the minimum was 150 points
+      Ben (no. 2) was passed over for Nursing (choice 1), at rank 2 with 165 points:
+        the last general place went to rank 3 with 145 points
+
+    Deferred acceptance: every rule is kept
+
+    Differences: 1 better off, 2 worse off, 0 moved within a program
+      Ben (no. 2) is better off:
+        History (choice 2), general place -> Nursing (choice 1), general place
+      Cleo (no. 3) is worse off:
+        Nursing (choice 1), general place -> History (choice 2), general place
+      Dev (no. 4) is worse off:
+        Nursing (choice 1), rural place -> no place
+    """
+  with_tool(() => {
+    expect run_on("compare", small_with_minimums([("Nursing", 150)])) == printed(expected)
   })
 }

@@ -121,3 +121,17 @@ test "a later round warns whatever the replies, but a command that fails doesn't
     expect run_on("explain --applicant 7", input) == refused("there's no applicant 7")
   })
 }
+
+test "one applicant's letter comes with the warnings for the whole intake" with scenarios {
+  expected = """
+    Cleo (no. 3): no place
+      Not admitted to Nursing (choice 1), at rank 4 with 145 points:
+        the general cutoff was rank 2 with 185 points
+      Not admitted to History (choice 2), at rank 2 with 70 points:
+        the general cutoff was rank 1 with 85 points
+    """
+  with_tool(() => {
+    expect run_on("explain --applicant 3", small_with_ana_twice())
+      == CommandResult { ..printed(expected), stderr: warnings([(1, 6)]) }
+  })
+}

@@ -128,3 +128,37 @@ test "a capital letter in a heading doesn't lose replies" with scenarios {
       )
   })
 }
+
+test "a name's mark may be inside it, and a number may have leading zeros" with scenarios {
+  rows = small_sheet.replace("5,Eli,,,", "005,a;'=b,,,withdraw")
+  expected = """
+    number,name,program,place,reply,declined,change
+    1,Ana,Medicine,general,,,
+    2,Ben,Nursing,general,,,
+    3,Cleo,History,general,,,
+    4,Dev,Nursing,rural,,,
+    5,"a;'=b","","","withdraw","",""
+    """
+  with_tool(() => {
+    expect run_after("offers", small_with_names("Dev", "a;=b"), rows) == printed(expected)
+  })
+}
+
+test "a reply with a capital letter is refused" with scenarios {
+  with_tool(() => {
+    expect run_after("offers", small_intake(), small_sheet.replace("rural,", "rural,Accept"))
+      == refused(
+        `in the sheet, applicant 4 has the reply "Accept", not accept, decline, withdraw or nothing`
+      )
+  })
+}
+
+test "a sheet that's cut off just before its last reply reads as if that were empty"
+    with scenarios {
+  with_tool(() => {
+    cut_off = run_after("offers", small_intake(), small_sheet)
+    expect cut_off.exit_code == 0
+    expect cut_off == run_after("offers", small_intake(), "{small_sheet}\n")
+    expect cut_off != run_after("offers", small_intake(), "{small_sheet}withdraw\n")
+  })
+}
