@@ -1,6 +1,6 @@
 // Checks any outcome against the rules, whoever produced it.
 import ./cutoffs { find_cutoffs }
-import ./decisions { Decision, are_decisions, decide }
+import ./decisions { Decision, are_decisions, decide, every_complaint_shows }
 import ./market { Market, is_ascending }
 import ./rules { Admission, has_complaint, is_outcome, keeps_the_rules, places_filled, places_held }
 
@@ -107,6 +107,14 @@ fn find_passed_over(market: Market, outcome: [Admission], decisions: [Decision])
     market.applications.size,
     applicant => is_passed_over(market, outcome, applicant),
   )
+
+  prove every applicant, decision in decisions {
+    every quota in 0..market.quotas.size {
+      if has_complaint(market, outcome, applicant, quota) { decision.was_passed_over() }
+    }
+  } by {
+    every_complaint_shows(market, outcome, applicant, decision, quota)
+  }
 
   positions_where(decisions.size, applicant => decisions[applicant].was_passed_over())
 }

@@ -1,4 +1,4 @@
-import ./decisions { Rejection }
+import ./decisions { MissedQuota }
 import ./samples { small_season }
 
 // The small example's quotas are Medicine, Nursing, Nursing's rural place and History.
@@ -24,13 +24,15 @@ test "an overfilled quota is found" {
 test "an empty place gives a complaint only to those who may take it and prefer it" {
   found = audit([(0, 0), (1, 1), (2, 3)])
   expect found.passed_over == [3, 4]
-  expect found.decisions[3].rejections[1] == Rejection { quota: 2, reason: :place_left_empty }
+  :missed_quotas(missed) = found.decisions[3].rejections[0].grounds else panic("no minimum is set")
+  expect missed[1] == MissedQuota { quota: 2, reason: :place_left_empty }
 }
 
 test "a place that's held by someone ranked lower gives a complaint" {
   found = audit([(0, 0), (1, 1), (2, 3), (4, 2)])
   expect found.passed_over == [3]
-  expect found.decisions[3].rejections[1] == Rejection { quota: 2, reason: :passed_over(4) }
+  :missed_quotas(missed) = found.decisions[3].rejections[0].grounds else panic("no minimum is set")
+  expect missed[1] == MissedQuota { quota: 2, reason: :passed_over(4) }
 }
 
 test "each breach is listed once, however often it's repeated, and nothing else is" {

@@ -64,10 +64,7 @@ fn breaches(season: Season, title: Str, audit: Audit) -> Text {
 
   for applicant in audit.passed_over {
     for rejection in audit.decisions[applicant].rejections {
-      if not is_justified_complaint(rejection.reason) { continue }
-      attempt = wording.attempt(season, applicant, rejection.quota)
-      lines.add("  {wording.person(season, applicant)} was passed over for {attempt}:\n")
-      lines.add("    {wording.reason(season, applicant, rejection)}\n")
+      lines.add(complaints(season, applicant, rejection))
     }
   }
 
@@ -76,18 +73,32 @@ fn breaches(season: Season, title: Str, audit: Audit) -> Text {
 
 fn ineligibility(season: Season, held: Admission) -> Text {
   // The minimum is given as the reason exactly when the holder missed it.
-  spec program = season.market.quotas[held.quota].program
-  claim falls_short(season.intake, season.ranked, held.applicant, program)
-    == any wording.reason(_, _, given) returned _ { given.reason == :below_minimum }
+  spec held_program = season.market.quotas[held.quota].program
+  claim falls_short(season.intake, season.ranked, held.applicant, held_program)
+    == (wording.missed_minimum returned _)
 
+  program = season.market.quotas[held.quota].program
   opening = "  {wording.person(season, held.applicant)} isn't eligible for"
-  if not season.market.misses_minimum(held.applicant, held.quota) {
+  if not season.market.misses_minimum(held.applicant, program) {
     return "{opening} {wording.places(season, held.applicant, [held.quota])}\n"
   }
 
-  attempt = wording.attempt(season, held.applicant, held.quota)
-  rejection = Rejection { quota: held.quota, reason: :below_minimum }
-  "{opening} {attempt}:\n    {wording.reason(season, held.applicant, rejection)}\n"
+  attempt = wording.attempt(season, held.applicant, program)
+  "{opening} {attempt}:\n    {wording.missed_minimum(season, program)}\n"
+}
+
+fn complaints(season: Season, applicant: Size, rejection: Rejection) -> Text {
+  :missed_quotas(all) = rejection.grounds else return ""
+
+  var lines = ""
+  for missed in all {
+    if not is_justified_complaint(missed.reason) { continue }
+    attempt = wording.attempt(season, applicant, rejection.program)
+    lines.add("  {wording.person(season, applicant)} was passed over for {attempt}:\n")
+    lines.add("    {wording.missed_quota(season, applicant, missed)}\n")
+  }
+
+  lines
 }
 
 fn changes(season: Season, before: Audit, after: Audit) -> Text {

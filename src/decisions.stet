@@ -2,56 +2,70 @@
 import ./cutoffs { Cutoff, are_cutoffs, find_cutoffs, is_cutoff }
 import ./market { Market }
 import ./rules {
-  Admission, has_complaint, is_outcome, places_filled, places_held, would_rather_have,
+  Admission, has_complaint, is_outcome, is_rejected, places_filled, would_rather_attend,
 }
-
-pub type Reason =
-  | below_minimum
-  | no_places
-  | below_cutoff(cutoff: Size)
-  | place_left_empty
-  | passed_over(cutoff: Size)
-
-pub table is_justified_complaint(reason: Reason) -> Bool {
-  :below_minimum or :no_places or :below_cutoff(_) => false
-  :place_left_empty or :passed_over(_)             => true
-}
-
-pub data Rejection { quota: Size, reason: Reason }
 
 pub data Decision {
   places: List<Size>,           // the quotas held, of which a faulty outcome may give several
   rejections: List<Rejection>,  // from the most wanted program to the least
 }
 
-pub fn Decision.was_passed_over(self) -> Bool {
-  @rejections.any(rejection => is_justified_complaint(rejection.reason))
+// A program that the applicant would rather attend.
+pub data Rejection { program: Size, grounds: Grounds }
+
+pub type Grounds =
+  | below_minimum
+  | missed_quotas(List<MissedQuota>)  // each of the program's that the applicant is eligible for
+
+pub data MissedQuota { quota: Size, reason: Reason }
+
+pub type Reason =
+  | no_places
+  | below_cutoff(cutoff: Size)
+  | place_left_empty
+  | passed_over(cutoff: Size)
+
+pub table is_justified_complaint(reason: Reason) -> Bool {
+  :no_places or :below_cutoff(_)       => false
+  :place_left_empty or :passed_over(_) => true
 }
 
-pub spec fn is_true_of(
-  market: Market,
-  outcome: [Admission],
-  applicant: Int,
-  rejection: Rejection,
-) -> Bool {
+pub fn Decision.was_passed_over(self) -> Bool {
+  @rejections.any(rejection => match rejection.grounds {
+    :below_minimum => false
+    :missed_quotas(all) => all.any(missed => is_justified_complaint(missed.reason))
+  })
+}
+
+spec fn MissedQuota.is_true_of(self, market: Market, outcome: [Admission], applicant: Int) -> Bool {
   require is_outcome(market, outcome)
 
-  quota = rejection.quota
-  if not would_rather_have(market, outcome, applicant, quota) { return false }
-  if is_justified_complaint(rejection.reason) != has_complaint(market, outcome, applicant, quota) {
+  if not is_rejected(market, outcome, applicant, @quota) { return false }
+  if is_justified_complaint(@reason) != has_complaint(market, outcome, applicant, @quota) {
     return false
   }
 
-  // Someone who missed the minimum is given no other reason, and nobody else is given that one.
-  if not market.is_eligible(applicant, quota) { return rejection.reason == :below_minimum }
+  rank = market.rank(applicant, @quota)
+  match @reason {
+    :no_places => market.quotas[@quota].places == 0
+    :below_cutoff(cutoff) => is_cutoff(market, outcome, @quota, cutoff) and cutoff < rank
+    :place_left_empty => places_filled(outcome, @quota) < market.quotas[@quota].places
+    :passed_over(cutoff) => is_cutoff(market, outcome, @quota, cutoff) and rank < cutoff
+  }
+}
 
-  rank = market.rank(applicant, quota)
-  match rejection.reason {
-    :below_minimum => false
-    :no_places => market.quotas[quota].places == 0
-    :below_cutoff(cutoff) => is_cutoff(market, outcome, quota, cutoff) and cutoff < rank
-    :place_left_empty => places_filled(outcome, quota) < market.quotas[quota].places
-    :passed_over(cutoff) => is_cutoff(market, outcome, quota, cutoff) and rank < cutoff
+// Someone who missed the minimum is given no other reason, and nobody else is given that one.
+spec fn Rejection.is_true_of(self, market: Market, outcome: [Admission], applicant: Int) -> Bool {
+  require is_outcome(market, outcome)
+
+  if not would_rather_attend(market, outcome, applicant, @program) { return false }
+
+  is_below_minimum = market.rankings[@program].below_minimum.has(applicant)
+  match @grounds {
+    :below_minimum => is_below_minimum
+    :missed_quotas(all) => not is_below_minimum
+      and market.are_options_in(applicant, @program, all.map(missed => missed.quota))
+      and every missed in all { missed.is_true_of(market, outcome, applicant) }
   }
 }
 
@@ -64,17 +78,34 @@ pub spec fn explains(
 ) -> Bool {
   require is_outcome(market, outcome)
 
-  (every rejection in rejections { is_true_of(market, outcome, applicant, rejection) })
+  (every rejection in rejections { rejection.is_true_of(market, outcome, applicant) })
     and (every later in 0..rejections.size {
       every earlier in 0..later {
-        market.tries_before(applicant, rejections[earlier].quota, rejections[later].quota)
+        market.program_preference(applicant, rejections[earlier].program)
+          < market.program_preference(applicant, rejections[later].program)
       }
     })
-    and every quota in 0..market.quotas.size {
-      if would_rather_have(market, outcome, applicant, quota) {
-        any rejection in rejections { rejection.quota == quota }
+    and every program: Size {
+      if would_rather_attend(market, outcome, applicant, program) {
+        any rejection in rejections { rejection.program == program }
       }
     }
+}
+
+pub proof fn every_complaint_shows(
+  market: Market,
+  outcome: [Admission],
+  applicant: Int,
+  decision: Decision,
+  quota: Int,
+) {
+  require is_outcome(market, outcome), explains(market, outcome, applicant, decision.rejections)
+  require has_complaint(market, outcome, applicant, quota)
+  claim decision.was_passed_over()
+
+  prove any rejection in decision.rejections {
+    rejection.grounds is :missed_quotas(all) and any missed in all { missed.quota == quota }
+  }
 }
 
 pub spec fn are_places_of(outcome: [Admission], applicant: Int, places: [Size]) -> Bool {
@@ -133,14 +164,10 @@ fn rejections(
     any held in outcome { held.applicant == applicant and held.quota == place }
   }
 
-  preferred = market.requests(applicant)
-    .filter(quota => places.all(place => market.prefers(applicant, quota, place)))
-  prove every quota in preferred { would_rather_have(market, outcome, applicant, quota) }
-  prove every quota in 0..market.quotas.size {
-    if would_rather_have(market, outcome, applicant, quota) { preferred.has(quota) }
-  }
-
-  preferred.map(quota => reject(market, outcome, cutoffs, applicant, quota))
+  choices = market.applications[applicant].choices
+  best = choices.find_where(program => places.any(quota => market.quotas[quota].program == program))
+  preferred = choices[..best else choices.size]
+  preferred.map(program => reject(market, outcome, cutoffs, applicant, program))
 }
 
 fn reject(
@@ -148,17 +175,22 @@ fn reject(
   outcome: [Admission],
   cutoffs: [Cutoff],
   applicant: Size,
-  quota: Size,
+  program: Size,
 ) -> Rejection {
   proved require is_outcome(market, outcome) and are_cutoffs(market, outcome, cutoffs)
-  proved require would_rather_have(market, outcome, applicant, quota)
-  claim result.quota == quota and is_true_of(market, outcome, applicant, result)
+  proved require would_rather_attend(market, outcome, applicant, program)
+  claim result.program == program and result.is_true_of(market, outcome, applicant)
 
-  if market.misses_minimum(applicant, quota) { return Rejection { quota, reason: :below_minimum } }
-  Rejection {
+  if market.misses_minimum(applicant, program) {
+    return Rejection { program, grounds: :below_minimum }
+  }
+
+  missed = market.options_in(applicant, program).map(quota => MissedQuota {
     quota,
     reason: reason(market.quotas[quota].places, cutoffs[quota], market.rank_of(applicant, quota)),
-  }
+  })
+
+  Rejection { program, grounds: :missed_quotas(missed) }
 }
 
 fn reason(places: Int, cutoff: Cutoff, rank: Size) -> Reason {

@@ -42,21 +42,24 @@ pub fn to_one(season: Season, round: Round, applicant: Size, decision: Decision)
   }
 
   // The reason that's given is the minimum exactly when the applicant missed it.
-  claim before wording.reason(_, _, given) {
-    program = season.market.quotas[given.quota].program
-    (given.reason == :below_minimum)
-      == falls_short(season.intake, season.ranked, applicant, program)
+  claim before wording.missed_minimum(_, program) {
+    falls_short(season.intake, season.ranked, applicant, program)
+  }
+
+  claim before wording.missed_quota(_, _, missed) {
+    program = season.market.quotas[missed.quota].program
+    not falls_short(season.intake, season.ranked, applicant, program)
   }
 
   var letter =
     "{wording.person(season, applicant)}: {wording.places(season, applicant, decision.places)}\n"
-  for rejections in decision.rejections.chunks_by(
-    each => season.market.quotas[each.quota].program
-  ) {
-    letter.add("  Not admitted to {wording.attempt(season, applicant, rejections[0].quota)}:\n")
-    for rejection in rejections {
-      letter.add("    {wording.reason(season, applicant, rejection)}\n")
-      if rejection.reason == :below_minimum { break }  // It's the same for every kind of place.
+  for rejection in decision.rejections {
+    letter.add("  Not admitted to {wording.attempt(season, applicant, rejection.program)}:\n")
+    match rejection.grounds {
+      :below_minimum => letter.add("    {wording.missed_minimum(season, rejection.program)}\n")
+      :missed_quotas(all) => for missed in all {
+        letter.add("    {wording.missed_quota(season, applicant, missed)}\n")
+      }
     }
   }
 
@@ -71,6 +74,6 @@ fn closing(season: Season, applicant: Size, entry: Entry) -> Text? {
   match entry.reply {
     :withdraw => "Withdrew"
     :accept => "Accepted"
-    :empty | :decline => "Declined {wording.chosen(season, applicant, try entry.declined)}"
+    :empty | :decline => "Declined {wording.choice(season, applicant, try entry.declined)}"
   }
 }

@@ -134,25 +134,22 @@ fn group_by_program(quotas: [Quota], programs: Size) -> List<List<Size>> {
   groups
 }
 
-// The applicant chose the quota's program, and is in its category if it has one.
-pub spec fn Market.asks_for(self, applicant: Int, quota: Int) -> Bool {
+// The applicant chose the quota's program, has reached that program's minimum, and is in the
+// quota's category if it has one.
+pub spec fn Market.is_eligible(self, applicant: Int, quota: Int) -> Bool {
   0 <= applicant < @applications.size
     and 0 <= quota < @quotas.size
     and @applications[applicant].choices.has(@quotas[quota].program)
+    and not @rankings[@quotas[quota].program].below_minimum.has(applicant)
     and if @quotas[quota].category is some(category) {
       @applications[applicant].categories.has(category)
     }
 }
 
-// The applicant asks for the quota, and has reached its program's minimum.
-pub spec fn Market.is_eligible(self, applicant: Int, quota: Int) -> Bool {
-  @asks_for(applicant, quota) and not @rankings[@quotas[quota].program].below_minimum.has(applicant)
-}
+pub fn Market.misses_minimum(self, applicant: Size, program: Size) -> Bool {
+  require program < @rankings.size
 
-pub fn Market.misses_minimum(self, applicant: Size, quota: Size) -> Bool {
-  require quota < @quotas.size
-
-  @rankings[@quotas[quota].program].below_minimum.has(applicant)
+  @rankings[program].below_minimum.has(applicant)
 }
 
 pub fn Market.may_take(self, applicant: Size, quota: Size) -> Bool {
@@ -162,15 +159,22 @@ pub fn Market.may_take(self, applicant: Size, quota: Size) -> Bool {
   application = @applications[applicant]
   application.choices.has(@quotas[quota].program)
     and @quotas[quota].is_open_to(application)
-    and not @misses_minimum(applicant, quota)
+    and not @misses_minimum(applicant, @quotas[quota].program)
 }
 
-// Where the quota's program is among the applicant's choices. 0 is the first choice.
+// Where the program is among the applicant's choices. 0 is the first choice.
+pub spec fn Market.program_preference(self, applicant: Int, program: Size) -> Int {
+  require 0 <= applicant < @applications.size
+
+  choices = @applications[applicant].choices
+  choices.find(program) else choices.size
+}
+
+// Applicants prefer programs, and not kinds of place.
 pub spec fn Market.preference(self, applicant: Int, quota: Int) -> Int {
   require 0 <= applicant < @applications.size, 0 <= quota < @quotas.size
 
-  choices = @applications[applicant].choices
-  choices.find(@quotas[quota].program) else choices.size
+  @program_preference(applicant, @quotas[quota].program)
 }
 
 // Whether the applicant wants one quota's program more than another's.
@@ -210,28 +214,25 @@ pub fn Market.options(self, applicant: Size) -> List<Size> {
   require applicant < @applications.size
   claim @are_options(applicant, result)
 
-  var options = @requests(applicant)
-  options.retain(quota => not @misses_minimum(applicant, quota))
+  var options = List<Size>()
+  for at, program in @applications[applicant].choices {
+    invariant every quota in options {
+      @is_eligible(applicant, quota) and @preference(applicant, quota) < at
+    }
+
+    if not @misses_minimum(applicant, program) { options += @options_in(applicant, program) }
+  }
+
   options
 }
 
-// The options that an applicant would have if there were no minimums.
-pub fn Market.requests(self, applicant: Size) -> List<Size> {
-  require applicant < @applications.size
-  claim @are_requests(applicant, result)
+// An applicant's options in one of their choices, whose minimum they've reached.
+pub fn Market.options_in(self, applicant: Size, program: Size) -> List<Size> {
+  proved require applicant < @applications.size and @applications[applicant].choices.has(program)
+  proved require not @rankings[program].below_minimum.has(applicant)
+  claim @are_options_in(applicant, program, result)
 
-  application = @applications[applicant]
-  var requests = List<Size>()
-  for at, program in application.choices {
-    invariant every quota in requests {
-      @asks_for(applicant, quota) and @preference(applicant, quota) < at
-    }
-
-    open = @program_quotas[program].filter(quota => @quotas[quota].is_open_to(application))
-    requests += open
-  }
-
-  requests
+  @program_quotas[program].filter(quota => @quotas[quota].is_open_to(@applications[applicant]))
 }
 
 fn Quota.is_open_to(self, application: Application) -> Bool {
@@ -243,21 +244,17 @@ pub spec fn Market.are_options(self, applicant: Int, options: [Size]) -> Bool {
     and (every quota in 0..@quotas.size {
       if @is_eligible(applicant, quota) { options.has(quota) }
     })
-    and @are_in_order(applicant, options)
+    and every later in 0..options.size {
+      every earlier in 0..later { @tries_before(applicant, options[earlier], options[later]) }
+    }
 }
 
-pub spec fn Market.are_requests(self, applicant: Int, requests: [Size]) -> Bool {
-  (every quota in requests { @asks_for(applicant, quota) })
+pub spec fn Market.are_options_in(self, applicant: Int, program: Size, options: [Size]) -> Bool {
+  (every quota in options {
+    @is_eligible(applicant, quota) and @quotas[quota].program == program
+  })
     and (every quota in 0..@quotas.size {
-      if @asks_for(applicant, quota) { requests.has(quota) }
+      if @is_eligible(applicant, quota) and @quotas[quota].program == program { options.has(quota) }
     })
-    and @are_in_order(applicant, requests)
-}
-
-pub spec fn Market.are_in_order(self, applicant: Int, options: [Size]) -> Bool {
-  require every quota in options { @asks_for(applicant, quota) }
-
-  every later in 0..options.size {
-    every earlier in 0..later { @tries_before(applicant, options[earlier], options[later]) }
-  }
+    and is_ascending(options)
 }

@@ -19,26 +19,29 @@ pub spec fn places_filled(outcome: [Admission], quota: Int) -> Int {
   outcome.count(held => held.quota == quota)
 }
 
-// The applicant asks for the quota, and prefers its program to any place that they have.
-pub spec fn would_rather_have(
+// The applicant chose the program, and prefers it to any place that they have.
+pub spec fn would_rather_attend(
   market: Market,
   outcome: [Admission],
   applicant: Int,
-  quota: Int,
+  program: Size,
 ) -> Bool {
   require is_outcome(market, outcome)
 
-  market.asks_for(applicant, quota) and every held in outcome {
-    if held.applicant == applicant {
-      market.preference(applicant, quota) < market.preference(applicant, held.quota)
+  0 <= applicant < market.applications.size
+    and market.applications[applicant].choices.has(program)
+    and every held in outcome {
+      if held.applicant == applicant {
+        market.program_preference(applicant, program) < market.preference(applicant, held.quota)
+      }
     }
-  }
 }
 
 pub spec fn is_rejected(market: Market, outcome: [Admission], applicant: Int, quota: Int) -> Bool {
   require is_outcome(market, outcome)
 
-  market.is_eligible(applicant, quota) and would_rather_have(market, outcome, applicant, quota)
+  market.is_eligible(applicant, quota)
+    and would_rather_attend(market, outcome, applicant, market.quotas[quota].program)
 }
 
 // The applicant is rejected, though one of the places is empty or is held by someone ranked lower.

@@ -1,8 +1,7 @@
 // Phrases for reports. People count ranks and choices from 1.
 import big
-import ./decisions { Rejection }
+import ./decisions { MissedQuota }
 import ./duplicates { Duplicate }
-import ./old_module { Ranked }
 import ./round { Loss }
 import ./season { Season }
 
@@ -12,61 +11,58 @@ pub fn person(season: Season, applicant: Size) -> Text {
 }
 
 // The program, and how much the applicant wants it.
-pub fn chosen(season: Season, applicant: Size, program: Size) -> Text {
+pub fn choice(season: Season, applicant: Size, program: Size) -> Text {
   name = season.intake.programs[program].name
   at = season.market.applications[applicant].choices.find(program) else return "{name} (not chosen)"
   "{name} (choice {at + 1})"
 }
 
-fn choice(season: Season, applicant: Size, quota: Size) -> Text {
-  chosen(season, applicant, season.market.quotas[quota].program)
+fn place(season: Season, applicant: Size, quota: Size) -> Text {
+  program = season.market.quotas[quota].program
+  "{choice(season, applicant, program)}, {season.place_kind(quota)} place"
 }
 
 pub fn places(season: Season, applicant: Size, quotas: [Size]) -> Text {
   if quotas.is_empty() { return "no place" }
-  quotas
-    .map(quota => "{choice(season, applicant, quota)}, {season.place_kind(quota)} place")
-    .join(" and ")
-}
-
-fn ranking(season: Season, quota: Size) -> [Ranked] {
-  season.ranked[season.market.quotas[quota].program]
+  quotas.map(quota => place(season, applicant, quota)).join(" and ")
 }
 
 fn points(count: big.Integer) -> Text {
   if count.to_int() == 1 { "1 point" } else { "{count} points" }
 }
 
-// A rank in the quota's program, with the points that earned it.
-fn standing(season: Season, quota: Size, rank: Size) -> Text {
-  entry = ranking(season, quota).get(rank) else return "someone who didn't apply"
-  "rank {rank + 1} with {points(entry.points)}"
+// A rank in the program, with the points that earned it.
+fn standing(season: Season, program: Size, rank: Size) -> Text {
+  ranked = season.ranked[program].get(rank) else return "someone who didn't apply"
+  "rank {rank + 1} with {points(ranked.points)}"
 }
 
-// The quota's program, and where the applicant stands in it.
-pub fn attempt(season: Season, applicant: Size, quota: Size) -> Text {
-  rank = season.market.rank_of(applicant, quota)
-  "{choice(season, applicant, quota)}, at {standing(season, quota, rank)}"
+// The program, and where the applicant stands in it.
+pub fn attempt(season: Season, applicant: Size, program: Size) -> Text {
+  rank = season.market.rankings[program].rank_of(applicant)
+  "{choice(season, applicant, program)}, at {standing(season, program, rank)}"
 }
 
-pub fn reason(season: Season, applicant: Size, rejection: Rejection) -> Text {
-  quota = rejection.quota
-  kind = season.place_kind(quota)
-  match rejection.reason {
-    :below_minimum => {
-      minimum = season.intake.programs[season.market.quotas[quota].program].minimum
-        else panic("nobody misses a minimum that wasn't set")
-      "the minimum was {points(big.Integer.from_int(minimum))}"
-    }
+pub fn missed_minimum(season: Season, program: Size) -> Text {
+  minimum =
+    season.intake.programs[program].minimum else panic("nobody misses a minimum that wasn't set")
+  "the minimum was {points(big.Integer.from_int(minimum))}"
+}
+
+pub fn missed_quota(season: Season, applicant: Size, missed: MissedQuota) -> Text {
+  program = season.market.quotas[missed.quota].program
+  kind = season.place_kind(missed.quota)
+  match missed.reason {
     :no_places => "there are no {kind} places"
     :below_cutoff(cutoff) => {
-      entries = ranking(season, quota)
-      is_tie = entries[cutoff].points == entries[season.market.rank_of(applicant, quota)].points
+      ranked = season.ranked[program]
+      rank = season.market.rank_of(applicant, missed.quota)
+      is_tie = ranked[cutoff].points == ranked[rank].points
       note = if is_tie { " (a tie goes to the lower application number)" } else { "" }
-      "the {kind} cutoff was {standing(season, quota, cutoff)}{note}"
+      "the {kind} cutoff was {standing(season, program, cutoff)}{note}"
     }
     :place_left_empty => "not every {kind} place was filled"
-    :passed_over(cutoff) => "the last {kind} place went to {standing(season, quota, cutoff)}"
+    :passed_over(cutoff) => "the last {kind} place went to {standing(season, program, cutoff)}"
   }
 }
 
