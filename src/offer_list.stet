@@ -1,34 +1,37 @@
 // What `admissions offers` prints: a CSV row for each applicant, with their place if they have one.
-import csv
 import ./round { Round }
 import ./season { Season }
+import ./sheet_format { Column }
 
 // `has_replies` adds the columns of a later round's sheet.
 pub fn text(season: Season, round: Round, has_replies: Bool) -> Text {
   proved require identical(round.whole, season.market)
 
-  var headings: List<Text> = ["number", "name", "program", "place"]
-  if has_replies { headings += ["reply", "declined", "change"] }
+  columns = Column.all.filter(column => has_replies or column.is_in_first_round)
+  var writer = sheet_format.writer()
+  for column in columns { writer.write_cell(column.heading) }
+  writer.end_row()
 
-  var writer = csv.Writer.for_people(',', line_ending: :lf)
-  writer.write_row(headings)
   for at, applicant in season.intake.applicants {
-    quota = round.places[at]
-    writer.write_cell("{applicant.number}")
-    writer.write_cell(applicant.name)
-    writer.write_cell(if quota is some(held) { season.program_name(held) } else { "" })
-    writer.write_cell(if quota is some(held) { season.place_kind(held) } else { "" })
-    if has_replies {
-      entry = round.next_entry(at)
-      writer.write_cell(entry.reply.cell)
-      writer.write_cell(
-        if entry.declined is some(program) { season.intake.programs[program].name } else { "" }
-      )
-      writer.write_cell(round.change(at)?.name else "")
+    entry = round.next_entry(at)
+    for column in columns {
+      match column {
+        :number => writer.write_cell("{applicant.number}")
+        :name => writer.write_cell(applicant.name)
+        :program => writer.write_cell(program_cell(season, entry.offer))
+        :place => writer.write_cell(round.places[at].map(quota => season.place_kind(quota)) else "")
+        :reply => writer.write_cell(entry.reply.cell)
+        :declined => writer.write_cell(program_cell(season, entry.declined))
+        :change => writer.write_cell(round.change(at)?.name else "")
+      }
     }
 
     writer.end_row()
   }
 
   writer.take_text()
+}
+
+fn program_cell(season: Season, program: Size?) -> Str {
+  season.intake.programs[program else return ""].name
 }

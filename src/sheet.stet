@@ -4,7 +4,8 @@ import ./intake { Intake, Name }
 import ./replies { Entry }
 import ./round { are_entries_for }
 import ./season { Season }
-import ./sheet_rows { BadSheet, Row, as_printed }
+import ./sheet_format { as_printed, name_in }
+import ./sheet_rows { BadSheet, Row }
 
 // Each applicant has one row, which names nobody else and fits their choices, and there are no
 // other rows.
@@ -26,13 +27,13 @@ spec fn is_row_for(intake: Intake, row: Row) -> Bool {
 
 spec fn fits(row: Row, choices: [Name]) -> Bool {
   (if row.declined is some(declined) {
-    any choice in choices { choice == declined }
+    any choice in choices { choice == name_in(declined) }
   })
     and if row.program is some(offer) {
       any at, choice in choices {
-        choice == offer
+        choice == name_in(offer)
           and if row.declined is some(declined) {
-            every earlier in 0..=at { choices[earlier] != declined }
+            every earlier in 0..=at { choices[earlier] != name_in(declined) }
           }
       }
     } else {
@@ -55,9 +56,9 @@ spec fn is_entry_of(intake: Intake, row: Row, entry: Entry) -> Bool {
     and is_named(intake, entry.declined, row.declined)
 }
 
-spec fn is_named(intake: Intake, program: Size?, name: Text?) -> Bool {
-  at = program else return name is none
-  at < intake.programs.size and name is some(given) and intake.programs[at].name == given
+spec fn is_named(intake: Intake, program: Size?, cell: Text?) -> Bool {
+  at = program else return cell is none
+  at < intake.programs.size and cell is some(given) and intake.programs[at].name == name_in(given)
 }
 
 // Returns each applicant's entry.
@@ -118,12 +119,14 @@ fn mistake(season: Season, row: Row) -> Text? {
 
   choices = season.intake.applicants[applicant].choices
   var limit = choices.size
-  if row.declined is some(declined) {
+  if row.declined is some(cell) {
+    declined = name_in(cell)
     limit = find_choice(choices, declined)
       else return "declined a program that they didn't choose: {declined}"
   }
 
-  if row.program is some(offer) {
+  if row.program is some(cell) {
+    offer = name_in(cell)
     at = find_choice(choices, offer)
       else return "is offered a program that they didn't choose: {offer}"
     if at >= limit {
@@ -149,9 +152,9 @@ fn to_entry(season: Season, applicant: Size, row: Row) -> Entry {
   claim result.fits(season.market.applications[applicant].choices)
 
   Entry {
-    offer: row.program.map(name => chosen_program(season, applicant, name)),
+    offer: row.program.map(cell => chosen_program(season, applicant, name_in(cell))),
     reply: row.reply,
-    declined: row.declined.map(name => chosen_program(season, applicant, name)),
+    declined: row.declined.map(cell => chosen_program(season, applicant, name_in(cell))),
   }
 }
 

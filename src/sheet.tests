@@ -61,3 +61,8 @@ test "anything under place needs a program, whatever the reply" {
   rows[4] = Row { ..rows[4], place, reply: each(replies.Reply.all) }
   expect refusal_of(rows) == "applicant 4 has \"{place}\" under place, but nothing under program"
 }
+
+test "a program that wasn't chosen is named without its mark" {
+  expect refusal("2,'=Law,,") == "applicant 2 is offered a program that they didn't choose: =Law"
+  expect refusal("2,,,'=Law") == "applicant 2 declined a program that they didn't choose: =Law"
+}

@@ -1,29 +1,26 @@
-// A sheet as a CSV file: its columns, and how its cells are spelled. sheet.stet checks the rows
-// against the intake.
+// Reads a sheet's CSV into rows. sheet.stet checks them against the intake.
 import csv
 import unicode
 import ./replies { Reply }
+import ./sheet_format { Column, as_printed, name_in, separator }
 
-// Programs are named as in the intake, without any `'` that the CSV added.
+// Each text is its cell as it's written, with any `'`, or none if that's empty or there's no such
+// column.
 pub data Row {
   number: Int,
-  name: Text? = none,  // as it's written in the cell, with any `'`
+  name: Text? = none,
   program: Text?,
-  place: Text? = none,  // as it's written in the cell
+  place: Text? = none,
   reply: Reply,
   declined: Text?,
 }
 
 pub data BadSheet { message: Text }
 
-data Columns {
-  count: Size,
-  number: Size,
-  name: Size?,
-  program: Size,
-  place: Size?,
-  reply: Size,
-  declined: Size?,
+// Where this sheet has its columns.
+data Layout {
+  width: Size,             // counts the ignored columns too
+  positions: List<Size?>,  // by Column
 }
 
 pub fn decode(text: Str) -> List<Row> {
@@ -34,29 +31,29 @@ pub fn decode(text: Str) -> List<Row> {
 
 fn read_rows(text: Str) -> List<Row> {
   // `csv.named_reader` would refuse a repeated heading even of a column that's ignored.
-  var reader = csv.reader(text, ','), rows = List<Row>()
-  columns = find_columns(if reader.next() { reader.row } else { [] })
-  while reader.next() { rows.push(read_row(columns, reader.row, reader.line)) }
+  var reader = csv.reader(text, separator), rows = List<Row>()
+  layout = Layout.of(if reader.next() { reader.row } else { [] })
+  while reader.next() { rows.push(read_row(layout, reader.row, reader.line)) }
   rows
 }
 
-fn find_columns(headings: [Text]) -> Columns {
-  Columns {
-    count: headings.size,
-    number: required_column(headings, "number"),
-    name: find_column(headings, "name"),
-    program: required_column(headings, "program"),
-    place: find_column(headings, "place"),
-    reply: required_column(headings, "reply"),
-    declined: find_column(headings, "declined"),
+fn Layout.of(headings: [Text]) -> Layout {
+  Layout {
+    width: headings.size,
+    positions: Column.all.map(column => find_column(headings, column)),
   }
 }
 
-fn required_column(headings: [Text], name: Str) -> Size {
-  find_column(headings, name) else fail BadSheet { message: "there's no {name} column" }
+fn find_column(headings: [Text], column: Column) -> Size? {
+  match column.need {
+    :required => find_heading(headings, column.heading)
+      else fail BadSheet { message: "there's no {column.heading} column" }
+    :optional => find_heading(headings, column.heading)
+    :ignored => none
+  }
 }
 
-fn find_column(headings: [Text], name: Str) -> Size? {
+fn find_heading(headings: [Text], name: Str) -> Size? {
   for heading in headings {
     if heading != name and unicode.lower_simple(unicode.trim(heading)) == name {
       fail BadSheet {
@@ -72,33 +69,33 @@ fn find_column(headings: [Text], name: Str) -> Size? {
   headings.find_where(heading => heading == name)
 }
 
-fn read_row(columns: Columns, cells: [Text], line: Size) -> Row {
-  digits = cells.get(columns.number) else ""
+// A cell that isn't there reads as an empty one.
+fn Layout.cell(self, cells: [Text], column: Column) -> Str {
+  cells.get(@positions[Int(column)] else return "") else ""
+}
+
+fn read_row(layout: Layout, cells: [Text], line: Size) -> Row {
+  digits = layout.cell(cells, :number)
   number = digits.parse_digits(10)
     else fail BadSheet { message: "line {line} has \"{digits}\" for an application number" }
 
-  if cells.size != columns.count {
+  if cells.size != layout.width {
     fail BadSheet {
-      message: "applicant {number} has {cells.size.with_noun("cell", "cells")}, not {columns.count}",
+      message: "applicant {number} has {cells.size.with_noun("cell", "cells")}, not {layout.width}",
     }
   }
 
   Row {
     number,
-    name: filled_cell(cells, columns.name),
-    program: read_program(number, "program", cells[columns.program]),
-    place: filled_cell(cells, columns.place),
-    reply: read_reply(number, cells[columns.reply]),
-    declined: if columns.declined is some(at) {
-      read_program(number, "declined", cells[at])
-    } else {
-      none
-    },
+    name: if_filled(layout.cell(cells, :name)),
+    program: read_program(number, :program, layout.cell(cells, :program)),
+    place: if_filled(layout.cell(cells, :place)),
+    reply: read_reply(number, layout.cell(cells, :reply)),
+    declined: read_program(number, :declined, layout.cell(cells, :declined)),
   }
 }
 
-fn filled_cell(cells: [Text], column: Size?) -> Text? {
-  cell = cells[try column]
+fn if_filled(cell: Str) -> Text? {
   if cell.is_empty() { none } else { cell }
 }
 
@@ -108,27 +105,14 @@ fn read_reply(number: Int, cell: Str) -> Reply {
   }
 }
 
-fn read_program(number: Int, column: Str, cell: Str) -> Text? {
+fn read_program(number: Int, column: Column, cell: Str) -> Text? {
   if cell.is_empty() { return none }
-  name = csv.unescape_formula(cell)
-  printed = as_printed(name)
+  printed = as_printed(name_in(cell))
   if cell != printed {
     fail BadSheet {
-      message: "applicant {number} has \"{cell}\" under {column}, which offers would print as \"{printed}\"",
+      message: "applicant {number} has \"{cell}\" under {column.heading}, which offers would print as \"{printed}\"",
     }
   }
 
-  name
-}
-
-// The cell that `offers` prints for a name, as a reader gets it back.
-pub fn as_printed(name: Str) -> Text {
-  var writer = csv.Writer.for_people(',')
-
-  // As in a sheet, it isn't the first cell, where a reader would drop a byte-order mark.
-  writer.write_cell("0")
-  writer.write_cell(name)
-  writer.end_row()
-  rows = csv.rows(writer.take_text(), ',') catch _ { panic("a writer's CSV is well formed") }
-  rows[0][1]
+  cell
 }

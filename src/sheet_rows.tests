@@ -3,7 +3,7 @@ test "columns are found by their headings, and others are ignored even if they'r
     + "accept,\"rang,\r\nno answer\",Art,\"'+Arts, evening\",,5\r\n\r\n"
     + ",,,,,002"
   expect decode(text) == [
-    Row { number: 5, program: "+Arts, evening", reply: :accept, declined: "Art" },
+    Row { number: 5, program: "'+Arts, evening", reply: :accept, declined: "Art" },
     Row { number: 2, program: none, reply: :empty, declined: none },
   ]
 }
@@ -59,7 +59,7 @@ test "a program needs the mark that offers gave it" {
 
 test "every name reads back as it's printed" (name: Text) {
   full = each("Law", "'", "=", "'=", "''+", "-5", "a,=", "\u{feff}") + name
-  expect read_program(1, "program", as_printed(full)) == full
+  expect read_program(1, :program, as_printed(full)).map(cell => name_in(cell)) == full
 }
 
 test "no text makes the reader panic" (text: Text) {

@@ -1,0 +1,6 @@
+test as_printed {
+  "Ana"         => "Ana"
+  "Costa, Cléo" => "Costa, Cléo"
+  "=Ana"        => "'=Ana"
+  "a;=b"        => "a;'=b"
+}
