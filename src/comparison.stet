@@ -58,8 +58,9 @@ fn breaches(season: Season, title: Str, audit: Audit) -> Text {
   for held in audit.ineligible { lines.add(ineligibility(season, held)) }
 
   for quota in audit.overfilled {
-    limit = season.market.quotas[quota].places.with_noun("{season.place_kind(quota)} place")
-    lines.add("  {season.program_name(quota)} gave out more than its {limit}\n")
+    details = season.market.quotas[quota]
+    limit = details.places.with_noun("{wording.place_kind(season, quota)} place")
+    lines.add("  {season.intake.programs[details.program].name} gave out more than its {limit}\n")
   }
 
   for applicant in audit.passed_over {

@@ -11,9 +11,10 @@ import ./intake
 import ./invented { invent }
 import ./letters
 import ./offer_list
+import ./old_calls { OldModuleError }
 import ./replies { Entry }
 import ./round { OffersLost, Round }
-import ./season { OldModuleError, Season }
+import ./season { Season }
 import ./sheet
 import ./sheet_rows { BadSheet }
 import ./wording

@@ -2,6 +2,7 @@
 import ./round { Round }
 import ./season { Season }
 import ./sheet_format { Column }
+import ./wording
 
 // `has_replies` adds the columns of a later round's sheet.
 pub fn text(season: Season, round: Round, has_replies: Bool) -> Text {
@@ -19,7 +20,9 @@ pub fn text(season: Season, round: Round, has_replies: Bool) -> Text {
         :number => writer.write_cell("{applicant.number}")
         :name => writer.write_cell(applicant.name)
         :program => writer.write_cell(program_cell(season, entry.offer))
-        :place => writer.write_cell(round.places[at].map(quota => season.place_kind(quota)) else "")
+        :place => writer.write_cell(
+          round.places[at].map(quota => wording.place_kind(season, quota)) else ""
+        )
         :reply => writer.write_cell(entry.reply.cell)
         :declined => writer.write_cell(program_cell(season, entry.declined))
         :change => writer.write_cell(round.change(at)?.name else "")

@@ -1,4 +1,4 @@
-// Calls the old Python module, legacy/admissions.py. old_module.py answers the port.
+// The port to the old Python module, legacy/admissions.py. old_module.py answers it.
 import big
 import glue
 import ./intake { Intake }

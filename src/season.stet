@@ -1,13 +1,13 @@
 // An intake together with the old module's rankings. This is where names and application numbers
 // become the market's positions, and where Python's answers are checked on their way in.
 import big
-import tasks
 import ./faithful {
   are_applications_of, are_places_in, are_positions_in, are_quotas_of, are_rankings_of,
   follow_the_minimums, has_number,
 }
-import ./intake { Intake, Name, Program, Whole, general }
+import ./intake { Intake, Name, Program, Whole }
 import ./market { Application, Market, Quota, ranks_only_applicants }
+import ./old_calls { OldModuleError }
 import ./old_module { Enrollment, OldModule, Ranked }
 import ./ranking { Ranking }
 import ./rules { Admission, is_outcome }
@@ -30,16 +30,6 @@ pub type Season {
     not every _, weight in program.weights { weight == 0 }
   }
 
-pub data OldModuleError { message: Text }
-
-// A call of the old module panics if Python's process dies, as it may when memory runs out.
-fn contain_crash<R: Copy + Owned>(call: concurrent fn() -> R) -> R {
-  tasks.isolated(call) catch tasks.StopReport(stop) {
-    message = if stop.reason == :panic { "crashed" } else { "couldn't be called: {stop}" }
-    fail OldModuleError { message }
-  }
-}
-
 pub fn Season.of(take intake: Intake) -> Season {
   proved require intake.is_consistent()
   claim if succeeds { identical(result.intake, old intake) }
@@ -49,12 +39,7 @@ pub fn Season.of(take intake: Intake) -> Season {
     }
   }
 
-  ranked = match contain_crash(() => OldModule.rank(intake)) {
-    :ok(answer) => answer
-    :failed(error) => fail OldModuleError { message: "failed: {error.message}" }
-    :timed_out | :canceled | :malformed => fail OldModuleError { message: "gave no answer" }
-  }
-
+  ranked = old_calls.rank(intake)
   applicants = positions_by_number(intake)
   rankings = read_rankings(intake, applicants, ranked)
   market = Market.of(quotas(intake), applications(intake), rankings)
@@ -90,13 +75,7 @@ spec fn Season.is_named(self, quota: Size, program: Text, category: Text?) -> Bo
 pub fn Season.old_outcome(self) -> List<Admission> {
   claim if succeeds { is_outcome(@market, result) and @is_old_outcome(result) }
 
-  enrollments = match contain_crash(() => OldModule.fill_vacancies(@intake)) {
-    :ok(answer) => answer
-    :failed(error) => fail OldModuleError { message: "failed: {error.message}" }
-    :timed_out | :canceled | :malformed => fail OldModuleError { message: "gave no answer" }
-  }
-
-  @admissions(enrollments)
+  @admissions(old_calls.fill_vacancies(@intake))
 }
 
 fn Season.admissions(self, enrollments: [Enrollment]) -> List<Admission> {
@@ -108,7 +87,7 @@ fn Season.admissions(self, enrollments: [Enrollment]) -> List<Admission> {
   for at, quota in @market.quotas {
     invariant every name, each in quotas_by_name { @is_named(each, name.0, name.1) }
 
-    quotas_by_name[(@program_name(at), quota.category)] = at
+    quotas_by_name[(@intake.programs[quota.program].name, quota.category)] = at
   }
 
   var outcome = List<Admission>()
@@ -259,10 +238,3 @@ fn positions_by_number(intake: Intake) -> Map<Int, Size> {
 fn find_applicant(positions: Map<Int, Size>, number: Int) -> Size {
   positions.get(number) else fail OldModuleError { message: "named an unknown applicant: {number}" }
 }
-
-pub fn Season.program_name(self, quota: Size) -> Str {
-  @intake.programs[@market.quotas[quota].program].name
-}
-
-// The category that the quota is reserved for, or "general".
-pub fn Season.place_kind(self, quota: Size) -> Text { @market.quotas[quota].category else general }

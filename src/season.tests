@@ -54,6 +54,11 @@ test "a failure in Python is passed on" {
   expect small_season() fails OldModuleError { message: "gave no answer" }
 }
 
+test "a failure in the old rounds is passed on too" {
+  OldModule.fill_vacancies.answer_next(:failed(glue.LibraryError { message: "KeyError" }))
+  expect small_season().old_outcome() fails OldModuleError { message: "failed: KeyError" }
+}
+
 test "the real Python module fills the small example's places" {
   pairs = small_season().old_outcome().map(held => (held.applicant, held.quota))
   expect pairs.sorted() == [(0, 0), (1, 3), (2, 1), (3, 2)]

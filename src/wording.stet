@@ -2,6 +2,7 @@
 import big
 import ./decisions { MissedQuota }
 import ./duplicates { Duplicate }
+import ./intake { general }
 import ./round { Loss }
 import ./season { Season }
 
@@ -17,9 +18,14 @@ pub fn choice(season: Season, applicant: Size, program: Size) -> Text {
   "{name} (choice {at + 1})"
 }
 
+// The category that the quota is reserved for, or "general".
+pub fn place_kind(season: Season, quota: Size) -> Text {
+  season.market.quotas[quota].category else general
+}
+
 fn place(season: Season, applicant: Size, quota: Size) -> Text {
   program = season.market.quotas[quota].program
-  "{choice(season, applicant, program)}, {season.place_kind(quota)} place"
+  "{choice(season, applicant, program)}, {place_kind(season, quota)} place"
 }
 
 pub fn places(season: Season, applicant: Size, quotas: [Size]) -> Text {
@@ -51,7 +57,7 @@ pub fn missed_minimum(season: Season, program: Size) -> Text {
 
 pub fn missed_quota(season: Season, applicant: Size, missed: MissedQuota) -> Text {
   program = season.market.quotas[missed.quota].program
-  kind = season.place_kind(missed.quota)
+  kind = place_kind(season, missed.quota)
   match missed.reason {
     :no_places => "there are no {kind} places"
     :below_cutoff(cutoff) => {
