@@ -3,8 +3,9 @@
 // runs.
 import ./intake { Applicant, Intake, Name, Program }
 import ./market { Application, Quota }
-import ./old_module { Ranked }
+import ./old_module { Enrollment, Ranked }
 import ./ranking { Ranking }
+import ./rules { Admission }
 
 // Each application number leads to its applicant, and no other number leads anywhere.
 pub spec fn are_positions_in(intake: Intake, positions: Map<Int, Size>) -> Bool {
@@ -139,4 +140,30 @@ pub spec fn follow_the_minimums(
       ranking.below_minimum.has(applicant) == falls_short(intake, ranked, applicant, program)
     }
   }
+}
+
+// Each admission is for the applicant and the quota that the old module's enrollment names.
+pub spec fn are_admissions_of(
+  intake: Intake,
+  quotas: [Quota],
+  enrollments: [Enrollment],
+  outcome: [Admission],
+) -> Bool {
+  outcome.size == enrollments.size and every at, held in outcome {
+    has_number(intake, held.applicant, enrollments[at].number)
+      and names_quota(intake, quotas, enrollments[at].program, enrollments[at].category, held.quota)
+  }
+}
+
+pub spec fn names_quota(
+  intake: Intake,
+  quotas: [Quota],
+  program: Text,
+  category: Text?,
+  quota: Size,
+) -> Bool {
+  quota < quotas.size
+    and quotas[quota].program < intake.programs.size
+    and intake.programs[quotas[quota].program].name == program
+    and quotas[quota].category == category
 }

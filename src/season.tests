@@ -1,5 +1,6 @@
 import big
 import glue
+import ./market { Application, Quota }
 import ./old_module { Enrollment }
 import ./samples { small_season }
 
