@@ -2,7 +2,7 @@
 import unicode
 import ./audit { Audit }
 import ./decisions { Rejection, is_justified_complaint }
-import ./differences { Change, find_differences }
+import ./differences { Effect, find_differences }
 import ./faithful { falls_short }
 import ./market { Market }
 import ./optimal { is_optimal }
@@ -27,7 +27,7 @@ pub fn text(season: Season, before: Audit, after: Audit) -> Text {
     summary(season.market, before, after),
     breaches(season, old_title, before),
     breaches(season, new_title, after),
-    changes(season, before, after),
+    difference_list(season, before, after),
   ].join("\n")
 }
 
@@ -102,24 +102,24 @@ fn complaints(season: Season, applicant: Size, rejection: Rejection) -> Text {
   lines
 }
 
-fn changes(season: Season, before: Audit, after: Audit) -> Text {
+fn difference_list(season: Season, before: Audit, after: Audit) -> Text {
   proved require before.is_exact(season.market) and after.is_exact(season.market)
 
   found = find_differences(season.market, before, after)
   if found.is_empty() { return "Differences: none\n" }
 
   var counts = List<Text>()
-  for change in Change.all {
+  for effect in Effect.all {
     // Only a faulty old module gives anyone several places, so that total is left out if it's 0.
-    count = found.count(each => each.change == change)
-    if change != :kept_best or count > 0 { counts.push("{count.with_commas()} {change.label}") }
+    count = found.count(each => each.effect == effect)
+    if effect != :kept_best or count > 0 { counts.push("{count.with_commas()} {effect.label}") }
   }
 
   var lines = "Differences: {counts.join(", ")}\n"
   for each in found {
     had = wording.places(season, each.applicant, before.decisions[each.applicant].places)
     has = wording.places(season, each.applicant, after.decisions[each.applicant].places)
-    lines.add("  {wording.person(season, each.applicant)} is {each.change.label}:\n")
+    lines.add("  {wording.person(season, each.applicant)} is {each.effect.label}:\n")
     lines.add("    {had} -> {has}\n")
   }
 

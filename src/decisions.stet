@@ -127,14 +127,14 @@ pub fn decide(market: Market, outcome: [Admission]) -> List<Decision> {
   claim are_decisions(market, outcome, result)
 
   cutoffs = find_cutoffs(market, outcome)
-  places = places_by_applicant(market, outcome)
+  places = all_places_of_each(market, outcome)
   List.filled_by(places.size, applicant => Decision {
     places: places[applicant],
     rejections: rejections(market, outcome, cutoffs, applicant, places[applicant]),
   })
 }
 
-fn places_by_applicant(market: Market, outcome: [Admission]) -> List<List<Size>> {
+fn all_places_of_each(market: Market, outcome: [Admission]) -> List<List<Size>> {
   proved require is_outcome(market, outcome)
   claim result.size == market.applications.size
   claim every applicant, places in result { are_places_of(outcome, applicant, places) }

@@ -6,7 +6,7 @@ import ./rules { Admission, is_outcome, keeps_the_rules, places_filled, places_h
 
 part proofs/deferred, proofs/optimality
 
-type Offers {
+type TentativeOffers {
   held: List<Size?>,   // each applicant's quota
   filled: List<Size>,  // by quota
   // A quota only considers the ranks ahead of its bar. That starts as everyone, and only ever
@@ -36,7 +36,7 @@ pub fn admit(market: Market) -> List<Admission> {
 
   count = market.applications.size
   options = all_options(market)
-  var offers = Offers.new(market), tried = List.filled(count, Size(0))
+  var offers = TentativeOffers.new(market), tried = List.filled(count, Size(0))
   for newcomer in 0..count {
     // Everyone so far holds an offer, or has tried all of their options.
     invariant every each in 0..newcomer {
@@ -80,11 +80,11 @@ fn all_options(market: Market) -> List<List<Size>> {
   List.filled_by(market.applications.size, applicant => market.options(applicant))
 }
 
-fn Offers.new(market: Market) -> Offers {
+fn TentativeOffers.new(market: Market) -> TentativeOffers {
   claim result.is_sound(market) and are_needed(market, result.bars)
   claim every offer in result.held { offer is none }
 
-  Offers {
+  TentativeOffers {
     held: List.filled(market.applications.size, none),
     filled: List.filled(market.quotas.size, 0),
     bars: market.quotas.map(quota => market.rankings[quota.program].order.size),
@@ -92,7 +92,7 @@ fn Offers.new(market: Market) -> Offers {
 }
 
 // Lets an applicant try a quota. Returns whoever it turns away, who may be that applicant.
-fn Offers.consider(edit self, market: Market, applicant: Size, quota: Size) -> Size? {
+fn TentativeOffers.consider(edit self, market: Market, applicant: Size, quota: Size) -> Size? {
   proved require @is_sound(market)
     and market.is_eligible(applicant, quota)
     and @held[applicant] is none

@@ -112,7 +112,7 @@ fn true_preference(others: World, stated: Person, truth: Person) -> Int {
     else truth.choices.size
 }
 
-test "someone in two categories takes the first that the program lists, though the other is empty" {
+test "someone in two categories takes the first in the categories list, leaving the other empty" {
   nothing = Places { general: 0, rural: 0, veteran: 0 }
   both = Person { is_rural: true, is_veteran: true, choices: [0], points: [2; 3] }
   world = World {

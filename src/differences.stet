@@ -6,14 +6,14 @@ import ./rules { Admission, is_outcome, places_held }
 
 part proofs/differences
 
-pub table Change | label: Str {
+pub table Effect | label: Str {
   better         | "better off"
   worse          | "worse off"
   sideways       | "moved within a program"
   kept_best      | "left with their best place"
 }
 
-pub data Difference { applicant: Size, change: Change }
+pub data Difference { applicant: Size, effect: Effect }
 
 // One outcome gives the applicant a place that they prefer to any that the other gives them.
 spec fn does_better(
@@ -37,7 +37,7 @@ spec fn has_new_place(applicant: Int, before: [Admission], after: [Admission]) -
   any held in after { held.applicant == applicant and not before.has(held) }
 }
 
-spec fn Change.is_true_of(
+spec fn Effect.is_true_of(
   self,
   market: Market,
   applicant: Int,
@@ -67,13 +67,13 @@ pub fn find_differences(market: Market, before: Audit, after: Audit) -> List<Dif
 
   claim every each in result {
     each.applicant < market.applications.size
-      and each.change.is_true_of(market, each.applicant, before.outcome, after.outcome)
+      and each.effect.is_true_of(market, each.applicant, before.outcome, after.outcome)
   }
 
   // The worst that a report could hide: someone who had a place has none now.
   claim every held in before.outcome {
     if places_held(after.outcome, held.applicant) == 0 {
-      any each in result { each.applicant == held.applicant and each.change == :worse }
+      any each in result { each.applicant == held.applicant and each.effect == :worse }
     }
   }
 
@@ -86,17 +86,17 @@ pub fn find_differences(market: Market, before: Audit, after: Audit) -> List<Dif
 
     invariant every each in found {
       each.applicant < applicant
-        and each.change.is_true_of(market, each.applicant, before.outcome, after.outcome)
+        and each.effect.is_true_of(market, each.applicant, before.outcome, after.outcome)
     }
 
     if before.decisions[applicant].places != after.decisions[applicant].places {
-      found.push(Difference { applicant, change: change(market, applicant, before, after) })
+      found.push(Difference { applicant, effect: effect(market, applicant, before, after) })
     }
   }
 
   prove every held in before.outcome {
     if places_held(after.outcome, held.applicant) == 0 {
-      any each in found { each.applicant == held.applicant and each.change == :worse }
+      any each in found { each.applicant == held.applicant and each.effect == :worse }
     }
   } by {
     losing_every_place_is_worse(market, before, after, held)
@@ -107,7 +107,7 @@ pub fn find_differences(market: Market, before: Audit, after: Audit) -> List<Dif
 }
 
 // How an applicant's places differ, going by the best that they have in each outcome.
-fn change(market: Market, applicant: Size, before: Audit, after: Audit) -> Change {
+fn effect(market: Market, applicant: Size, before: Audit, after: Audit) -> Effect {
   proved require before.is_exact(market)
     and after.is_exact(market)
     and applicant < market.applications.size

@@ -1,14 +1,14 @@
 import ./samples { small_season }
 
 // Eli chose Nursing, whose quotas are 1 and 2, and then History, 3. He didn't choose Medicine, 0.
-fn changes_for_eli(had: List<Size>, has: List<Size>) -> List<Change> {
+fn effects_on_eli(had: List<Size>, has: List<Size>) -> List<Effect> {
   market = small_season().market
   before = Audit.of(market, had.map(quota => Admission { applicant: 4, quota }))
   after = Audit.of(market, has.map(quota => Admission { applicant: 4, quota }))
-  find_differences(market, before, after).map(each => each.change)
+  find_differences(market, before, after).map(each => each.effect)
 }
 
-test changes_for_eli {
+test effects_on_eli {
   [], []      => []
   [1], [1]    => []
   [], [3]     => [:better]

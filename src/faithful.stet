@@ -109,9 +109,9 @@ pub spec fn are_rankings_of(intake: Intake, ranked: [List<Ranked>], rankings: [R
     and every program, ranking in rankings { is_order_of(intake, ranked[program], ranking.order) }
 }
 
-pub spec fn is_order_of(intake: Intake, entries: [Ranked], order: [Size]) -> Bool {
-  order.size == entries.size
-    and every rank, applicant in order { has_number(intake, applicant, entries[rank].number) }
+pub spec fn is_order_of(intake: Intake, ranked: [Ranked], order: [Size]) -> Bool {
+  order.size == ranked.size
+    and every rank, applicant in order { has_number(intake, applicant, ranked[rank].number) }
 }
 
 // The points that the old module gave the applicant are fewer than the program's minimum.
@@ -124,8 +124,8 @@ pub spec fn falls_short(
   program < ranked.size
     and program < intake.programs.size
     and intake.programs[program].minimum is some(minimum)
-    and any entry in ranked[program] {
-      has_number(intake, applicant, entry.number) and entry.points.value() < minimum
+    and any each in ranked[program] {
+      has_number(intake, applicant, each.number) and each.points.value() < minimum
     }
 }
 

@@ -23,30 +23,34 @@ import ./wording
 data Options { command: Command }
 
 type Command =
-  | offers(file: cli.FileOrDash, Offers)  // list each applicant's place, as CSV
-  | explain(file: cli.FileOrDash, Explain)  // give each applicant the cutoffs that they missed
-  | compare(file: cli.FileOrDash)  // check the old and new outcomes, and list the differences
-  | invent(Invent)  // make up an intake, as JSON
+  // list each applicant's place, as CSV
+  | offers(file: cli.FileOrDash, OffersOptions)
+  // give each applicant the cutoffs that they missed
+  | explain(file: cli.FileOrDash, ExplainOptions)
+  // check the old and new outcomes, and list the differences
+  | compare(file: cli.FileOrDash)
+  // make up an intake, as JSON
+  | invent(InventOptions)
 
-data Offers {
+data OffersOptions {
   after: cli.File?,  // run a later round, from the last round's CSV with its replies
 }
 
-data Explain {
+data ExplainOptions {
   applicant: Int?,   // only the one with this application number
   after: cli.File?,  // run a later round, from the last round's CSV with its replies
 }
 
-data Invent {
+data InventOptions {
   applicants: Size = 1000,  // how many applicants
   programs: Size = 12,      // how many programs
   seed: Int = 1,            // the same seed gives the same intake
 }
 
 Options is cli.Cli { command as "COMMAND" }
-Offers is cli.Cli { after as "--after SHEET" }
-Explain is cli.Cli { applicant as "--applicant NUMBER", after as "--after SHEET" }
-Invent is cli.Cli
+OffersOptions is cli.Cli { after as "--after SHEET" }
+ExplainOptions is cli.Cli { applicant as "--applicant NUMBER", after as "--after SHEET" }
+InventOptions is cli.Cli
 
 data NoSuchApplicant { number: Int }
 data RoundRefused { messages: List<Text> }

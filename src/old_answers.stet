@@ -29,31 +29,30 @@ pub fn read_rankings(
   )
 }
 
-fn read_ranking(positions: Map<Int, Size>, entries: [Ranked], minimum: Whole?) -> Ranking {
+fn read_ranking(positions: Map<Int, Size>, ranked: [Ranked], minimum: Whole?) -> Ranking {
   claim if succeeds {
-    result.order.size == entries.size
-      and every rank, applicant in result.order { positions.get(entries[rank].number) == applicant }
+    result.order.size == ranked.size
+      and every rank, applicant in result.order { positions.get(ranked[rank].number) == applicant }
   }
 
-  order = entries.map(entry => find_applicant(positions, entry.number))
-  Ranking.of(order, find_below_minimum(order, entries, minimum))
+  order = ranked.map(each => find_applicant(positions, each.number))
+  Ranking.of(order, find_below_minimum(order, ranked, minimum))
     else fail OldModuleError { message: "ranked someone twice" }
 }
 
 // Looks at everyone's points, since nothing checks that the old module's order follows them.
-fn find_below_minimum(order: [Size], entries: [Ranked], minimum: Whole?) -> Set<Size> {
-  proved require order.size == entries.size
+fn find_below_minimum(order: [Size], ranked: [Ranked], minimum: Whole?) -> Set<Size> {
+  proved require order.size == ranked.size
   claim every applicant: Size {
     result.has(applicant)
-      == (minimum is some(least) and any rank, entry in entries {
-        order[rank] == applicant and entry.points.value() < least
-      })
+      == (minimum is some(least)
+        and any rank, each in ranked { order[rank] == applicant and each.points.value() < least })
   }
 
   needed = big.Integer.from_int(minimum else return Set())
   var below = Set<Size>()
-  for rank, entry in entries {
-    if entry.points.compare(needed) < 0 { below.add(order[rank]) }
+  for rank, each in ranked {
+    if each.points.compare(needed) < 0 { below.add(order[rank]) }
   }
 
   below

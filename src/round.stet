@@ -38,7 +38,7 @@ pub type Round {
 pub data OffersLost { losses: List<Loss> }
 pub data Loss { applicant: Size, program: Size }
 
-pub type Change = new | up
+pub type OfferChange = new | up
 
 pub spec fn are_entries_for(whole: Market, entries: [Entry]) -> Bool {
   entries.size == whole.applications.size
@@ -124,7 +124,7 @@ pub fn Round.of(whole: Market, take entries: List<Entry>) -> Round {
 
   market = whole.narrowed_to(open_applications(whole, entries))
   outcome = deferred.admit(market)
-  places = places_by_applicant(market, outcome)
+  places = only_place_of_each(market, outcome)
   losses = find_losses(entries, places)
   if not losses.is_empty() { fail OffersLost { losses } }
   Round { whole: proof_only(whole), entries, market, outcome, places }
@@ -141,7 +141,7 @@ fn open_applications(whole: Market, entries: [Entry]) -> List<Application> {
   })
 }
 
-fn places_by_applicant(market: Market, outcome: [Admission]) -> List<Size?> {
+fn only_place_of_each(market: Market, outcome: [Admission]) -> List<Size?> {
   proved require keeps_the_rules(market, outcome)
   claim are_places(market, outcome, result)
 
@@ -186,7 +186,7 @@ pub fn Round.next_entry(self, applicant: Size) -> Entry {
   @entries[applicant].next(@program_of(applicant))
 }
 
-pub fn Round.change(self, applicant: Size) -> Change? {
+pub fn Round.change(self, applicant: Size) -> OfferChange? {
   program = try @program_of(applicant)
   held = @entries[applicant].held_offer() else return :new
   if program == held { none } else { :up }

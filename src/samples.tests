@@ -8,7 +8,8 @@ pub const small: [u8] = embed "../examples/small.json"
 
 pub fn small_season() -> Season { Season.of(intake.parse(small)) }
 
-// A small generated market, with few enough values that applicants often compete.
+// A small generated market, with few enough values that applicants often compete. Its quotas are as
+// if the `categories` list had rural and then veteran.
 pub type UpToTwo = Int where 0 <= it <= 2
 pub data Places { general: UpToTwo, rural: UpToTwo, veteran: UpToTwo }
 pub data Person { is_rural: Bool, is_veteran: Bool, choices: List<UpToTwo>, points: [u8; 3] }

@@ -2,7 +2,7 @@
 // whoever it holds is ahead of the bar, and a bar only moves once its quota is full.
 part of deferred
 
-spec fn Offers.is_sound(self, market: Market) -> Bool {
+spec fn TentativeOffers.is_sound(self, market: Market) -> Bool {
   @held.size == market.applications.size
     and @filled.size == market.quotas.size
     and @bars.size == market.quotas.size
@@ -28,7 +28,12 @@ spec fn are_all_options(market: Market, options: [List<Size>]) -> Bool {
 }
 
 // Each applicant is behind the bar of every option that they've tried, and may hold only the next.
-spec fn Offers.follows(self, market: Market, options: [List<Size>], tried: [Size]) -> Bool {
+spec fn TentativeOffers.follows(
+  self,
+  market: Market,
+  options: [List<Size>],
+  tried: [Size],
+) -> Bool {
   require @is_sound(market), are_all_options(market, options)
 
   tried.size == options.size and every applicant in 0..options.size {
@@ -57,7 +62,7 @@ proof fn settled_offers_keep_the_rules(
   market: Market,
   options: [List<Size>],
   tried: [Size],
-  offers: Offers,
+  offers: TentativeOffers,
   outcome: [Admission],
 ) {
   require are_all_options(market, options),

@@ -13,7 +13,7 @@ proof fn losing_every_place_is_worse(market: Market, before: Audit, after: Audit
   require before.is_exact(market), after.is_exact(market)
   require before.outcome.has(held), places_held(after.outcome, held.applicant) == 0
   claim before.decisions[held.applicant].places != after.decisions[held.applicant].places
-  claim every kind: Change {
-    if kind.is_true_of(market, held.applicant, before.outcome, after.outcome) { kind == :worse }
+  claim every each: Effect {
+    if each.is_true_of(market, held.applicant, before.outcome, after.outcome) { each == :worse }
   }
 }

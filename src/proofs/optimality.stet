@@ -37,7 +37,7 @@ proof fn earlier_options_are_barred(
   market: Market,
   options: [List<Size>],
   tried: [Size],
-  offers: Offers,
+  offers: TentativeOffers,
   seeker: Size,
 ) {
   require are_all_options(market, options),
@@ -137,7 +137,7 @@ proof fn settled_offers_are_optimal(
   market: Market,
   options: [List<Size>],
   tried: [Size],
-  offers: Offers,
+  offers: TentativeOffers,
   outcome: [Admission],
 ) {
   require are_all_options(market, options),
