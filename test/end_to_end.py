@@ -26,18 +26,17 @@ STALL_REPORT = re.compile(
 )
 
 
-def run(command, *arguments):
-    """Checks the command's warnings, and returns its output."""
-    result = subprocess.run([os.environ["PROGRAM"], command, *arguments], capture_output=True, text=True)
-    assert result.returncode == 0, f"{command} exited with {result.returncode}:\n{result.stderr}"
-    expected = [] if command == "invent" else warnings(Path(arguments[0]).read_text())
-    assert_same_lines(STALL_REPORT.sub("", result.stderr).splitlines(), expected)
+def run(*arguments, exit_code=0, messages=()):
+    """Checks the exit code and the lines on standard error, and returns the output."""
+    result = subprocess.run([os.environ["PROGRAM"], *arguments], capture_output=True, text=True)
+    assert result.returncode == exit_code, f"{arguments[0]} exited with {result.returncode}:\n{result.stderr}"
+    assert_same_lines(STALL_REPORT.sub("", result.stderr).splitlines(), messages)
     return result.stdout
 
 
-def warnings(source):
+def warnings(intake):
     firsts = {}
-    for each in json.loads(source)["applicants"]:
+    for each in intake.applicants:
         first = firsts.setdefault((each["name"], frozenset(each["scores"].items())), each["number"])
         if first != each["number"]:
             yield f"admissions: applicants {first} and {each['number']} have the same name and scores"
@@ -55,30 +54,12 @@ def above(applicant, program):
     return list(itertools.takewhile(lambda choice: choice != program, applicant["choices"]))
 
 
-def open_choices(applicant):
-    offer, reply = applicant["row"]["program"], applicant["row"]["reply"]
-    if reply:
-        return {"accept": [offer], "decline": above(applicant, offer), "withdraw": []}[reply]
-    return above(applicant, offer) + [offer] if offer else above(applicant, applicant["row"]["declined"])
-
-
-def held_offer(applicant):
-    return applicant["row"]["program"] if applicant["row"]["reply"] in ["accept", ""] else ""
-
-
-def last_declined(applicant):
-    return applicant["row"]["program" if applicant["row"]["reply"] == "decline" else "declined"]
-
-
 class Intake:
     """A quota is a (program, kind of place), and an outcome is a quota by application number."""
 
-    def __init__(self, source, sheet=()):
+    def __init__(self, source):
         data = json.loads(source)
         self.programs, self.applicants = data["programs"], data["applicants"]
-        rows = {int(row["number"]): row for row in sheet}
-        for applicant in self.applicants:
-            applicant["row"] = rows.get(applicant["number"], BLANK_ROW)
         for program in self.programs:
             reserved = program["reserved"]
             program["reserved"] = {kind: reserved[kind] for kind in data["categories"] if kind in reserved}
@@ -120,30 +101,58 @@ class Intake:
         enrollments = fill_vacancies(self.programs, self.applicants)
         return {number: (program, category or "general") for number, program, category in enrollments}
 
+
+class Round:
+    """An intake, with the sheet of replies to the round before. The first round has no sheet."""
+
+    def __init__(self, intake, sheet=()):
+        self.intake = intake
+        self.rows = {int(row["number"]): row for row in sheet}
+
+    def row(self, applicant):
+        return self.rows.get(applicant["number"], BLANK_ROW)
+
+    def open_choices(self, applicant):
+        row = self.row(applicant)
+        offer, reply = row["program"], row["reply"]
+        if reply:
+            return {"accept": [offer], "decline": above(applicant, offer), "withdraw": []}[reply]
+        return above(applicant, offer) + [offer] if offer else above(applicant, row["declined"])
+
+    def held_offer(self, applicant):
+        row = self.row(applicant)
+        return row["program"] if row["reply"] in ["accept", ""] else ""
+
+    def last_declined(self, applicant):
+        row = self.row(applicant)
+        return row["program" if row["reply"] == "decline" else "declined"]
+
+    def missed(self, applicant, outcome):
+        """The open choices that the applicant would rather have."""
+        program, _ = outcome.get(applicant["number"], (None, None))
+        return list(itertools.takewhile(lambda choice: choice != program, self.open_choices(applicant)))
+
     def textbook_outcome(self):
         """In each round, all who have no offer ask their next quota, which keeps the best that it has seen."""
+        intake = self.intake
         untried = {
-            each["number"]: [(program, kind) for program in open_choices(each) for kind in self.kinds(each, program)]
-            for each in self.applicants
+            each["number"]: [
+                (program, kind) for program in self.open_choices(each) for kind in intake.kinds(each, program)
+            ]
+            for each in intake.applicants
         }
         queues, refused = collections.defaultdict(list), list(untried)
         while refused:
             for number in refused:
                 if untried[number]:
                     quota = untried[number].pop(0)
-                    queues[quota].append((self.standings[quota[0], number], number))
+                    queues[quota].append((intake.standings[quota[0], number], number))
             refused = []
             for (program, kind), queue in queues.items():
                 queue.sort()
-                while len(queue) > self.places[program][kind]:
+                while len(queue) > intake.places[program][kind]:
                     refused.append(queue.pop()[1])
         return {number: quota for quota, queue in queues.items() for _, number in queue}
-
-
-def missed(applicant, outcome):
-    """The open choices that the applicant would rather have."""
-    program, _ = outcome.get(applicant["number"], (None, None))
-    return list(itertools.takewhile(lambda choice: choice != program, open_choices(applicant)))
 
 
 def person(applicant):
@@ -167,29 +176,30 @@ def standing(rank, points):
     return f"rank {rank} with {with_unit(points)}"
 
 
-def check_offers(intake, printed):
+def check_offers(round, printed):
     """Returns the outcome that was printed."""
-    rows = list(csv.DictReader(printed.splitlines()))
+    intake, rows = round.intake, list(csv.DictReader(printed.splitlines()))
     assert [int(row["number"]) for row in rows] == [each["number"] for each in intake.applicants], "one row each"
 
     outcome = {}
     for applicant, row in zip(intake.applicants, rows):
         assert row["name"] == applicant["name"], f"someone else's name: {row}"
         if row["program"] or row["place"]:
-            assert row["program"] in open_choices(applicant), f"not an open choice: {row}"
+            assert row["program"] in round.open_choices(applicant), f"not an open choice: {row}"
             assert row["place"] in intake.kinds(applicant, row["program"]), f"not eligible: {row}"
             outcome[applicant["number"]] = row["program"], row["place"]
     for (program, kind), held in intake.holders(outcome).items():
         assert len(held) <= intake.places[program][kind], f"over capacity: {program}, {kind}"
-    assert outcome == intake.textbook_outcome(), "not the outcome of deferred acceptance"
+    assert outcome == round.textbook_outcome(), "not the outcome of deferred acceptance"
     return outcome
 
 
-def check_letters(intake, outcome, printed):
+def check_letters(round, outcome, printed):
+    intake = round.intake
     holders = intake.holders(outcome)
     for applicant, letter in zip(intake.applicants, printed.split("\n\n"), strict=True):
         expected = [f"{person(applicant)}: {place(applicant, outcome)}"]
-        for program in missed(applicant, outcome):
+        for program in round.missed(applicant, outcome):
             own = intake.standings[program, applicant["number"]]
             expected.append(f"  Not admitted to {choice(applicant, program)}, at {standing(*own)}:")
             if intake.misses_minimum(applicant, program):
@@ -203,18 +213,19 @@ def check_letters(intake, outcome, printed):
                     expected.append(f"    the {kind} cutoff was {standing(*held[-1])}{note}")
                 else:
                     expected.append(f"    there are no {kind} places")
-        if ending := {"withdraw": "Withdrew", "accept": "Accepted"}.get(applicant["row"]["reply"]):
+        if ending := {"withdraw": "Withdrew", "accept": "Accepted"}.get(round.row(applicant)["reply"]):
             expected.append(f"  {ending}")
-        elif last_declined(applicant):
-            expected.append(f"  Declined {choice(applicant, last_declined(applicant))}")
+        elif round.last_declined(applicant):
+            expected.append(f"  Declined {choice(applicant, round.last_declined(applicant))}")
         assert_same_lines(letter.splitlines(), expected)
 
 
-def complaints(intake, outcome):
+def complaints(round, outcome):
     """The report's lines for each applicant who was passed over, by application number."""
+    intake = round.intake
     holders, found = intake.holders(outcome), collections.defaultdict(list)
     for applicant in intake.applicants:
-        for program in missed(applicant, outcome):
+        for program in round.missed(applicant, outcome):
             own = intake.standings[program, applicant["number"]]
             for kind in intake.kinds(applicant, program):
                 held = holders[program, kind]
@@ -245,36 +256,52 @@ def ineligible(intake, outcome):
     ]
 
 
-def differences(intake, old, new):
+def assert_can_be_told_apart(counts):
+    """A total in the wrong spot only shows if the totals differ from each other, and from 0."""
+    assert len({0, *counts}) == len(counts) + 1, "this intake wouldn't show totals that were mixed up"
+
+
+def differences(round, old, new):
     counts, lines = {"better off": 0, "worse off": 0, "moved within a program": 0}, []
-    for applicant in intake.applicants:
+    for applicant in round.intake.applicants:
         if old.get(applicant["number"]) != new.get(applicant["number"]):
-            gain = len(missed(applicant, old)) - len(missed(applicant, new))
+            gain = len(round.missed(applicant, old)) - len(round.missed(applicant, new))
             change = "better off" if gain > 0 else "worse off" if gain < 0 else "moved within a program"
             counts[change] += 1
             lines += [f"  {person(applicant)} is {change}:", f"    {place(applicant, old)} -> {place(applicant, new)}"]
-    assert len({0, *counts.values()}) == 4, "this intake wouldn't show totals that were mixed up"
+    assert_can_be_told_apart(counts.values())
     return ["Differences: " + ", ".join(f"{count:,} {change}" for change, count in counts.items()), *lines]
 
 
-def totals(intake, outcome):
+def totals(round, outcome):
+    intake = round.intake
     placed = [applicant for applicant in intake.applicants if applicant["number"] in outcome]
     return {
         "Applicants with a place": len(placed),
-        "Applicants with their first choice": sum(not missed(applicant, outcome) for applicant in placed),
+        "Applicants with their first choice": sum(not round.missed(applicant, outcome) for applicant in placed),
         "Applicants with no place": len(intake.applicants) - len(placed),
         "Applicants with several places": 0,
         "Places given to the ineligible": len(ineligible(intake, outcome)),
         "Capacities exceeded": 0,
-        "Applicants wrongly passed over": len(complaints(intake, outcome)),
+        "Applicants wrongly passed over": len(complaints(round, outcome)),
     }
 
 
-def check_comparison(intake, new, printed):
+def totals_above_zero(intake, before, after):
+    """The old rounds' only faults are passing people over and ignoring minimums, and the new outcome has none."""
+    labels = ["Applicants with a place", "Applicants with their first choice", "Applicants with no place"]
+    old_faults = ["Applicants wrongly passed over"]
+    if any(intake.minimums.values()):
+        old_faults.append("Places given to the ineligible")
+    assert not any(count for label, count in after.items() if label not in labels), f"a rule is broken: {after}"
+    return [before[label] for label in labels + old_faults] + [after[label] for label in labels]
+
+
+def check_comparison(round, new, printed):
+    intake = round.intake
     old = intake.old_outcome()
-    before, after = totals(intake, old), totals(intake, new)
-    distinct = 9 if any(intake.minimums.values()) else 8
-    assert len({*before.values(), *after.values()}) == distinct, "this intake wouldn't show totals that were mixed up"
+    before, after = totals(round, old), totals(round, new)
+    assert_can_be_told_apart(totals_above_zero(intake, before, after))
     rows = [("", "Old rounds", "Deferred acceptance")]
     rows += [(label, f"{before[label]:,}", f"{after[label]:,}") for label in before]
     expected = [
@@ -282,11 +309,11 @@ def check_comparison(intake, new, printed):
         "",
         "Old rounds: the rules are broken",
         *itertools.chain.from_iterable(ineligible(intake, old)),
-        *itertools.chain.from_iterable(complaints(intake, old).values()),
+        *itertools.chain.from_iterable(complaints(round, old).values()),
         "",
         "Deferred acceptance: every rule is kept",
         "",
-        *differences(intake, old, new),
+        *differences(round, old, new),
     ]
     assert_same_lines(printed.splitlines(), expected)
 
@@ -321,66 +348,45 @@ def with_minimums(source):
     return json.dumps(data)
 
 
-def check_next_sheet(intake, printed):
+def check_next_sheet(round, printed):
     """Returns its rows."""
     assert printed.startswith("number,name,program,place,reply,declined,change\n")
     rows = list(csv.DictReader(printed.splitlines()))
-    for applicant, row in zip(intake.applicants, rows, strict=True):
-        if held := held_offer(applicant):
+    for applicant, row in zip(round.intake.applicants, rows, strict=True):
+        if held := round.held_offer(applicant):
             assert row["program"] in [*above(applicant, held), held], f"an offer was taken back: {row}"
             change = "" if row["program"] == held else "up"
         else:
             change = "new" if row["program"] else ""
-        reply = applicant["row"]["reply"].replace("decline", "")
-        assert (row["reply"], row["declined"], row["change"]) == (reply, last_declined(applicant), change), row
+        reply = round.row(applicant)["reply"].replace("decline", "")
+        assert (row["reply"], row["declined"], row["change"]) == (reply, round.last_declined(applicant), change), row
     assert {row["change"] for row in rows} == {"", "new", "up"}, "this round wouldn't show every change"
     return rows
 
 
-def prepare_round(data, sheet, rng):
-    """Writes the intake, and the sheet as a spreadsheet might, with nothing in order."""
-    source, columns = json.dumps(data), list(sheet[0])
-    Path("intake.json").write_text(source)
-    with open("sheet.csv", "w", encoding="utf-8-sig", newline="") as file:
-        writer = csv.DictWriter(file, rng.sample(columns, len(columns)))
-        writer.writeheader()
-        writer.writerows(rng.sample(sheet, len(sheet)))
-    return Intake(source, sheet)
-
-
-AFTER = ["intake.json", "--after", "sheet.csv"]
-
-
-def check_refusal(intake):
-    outcome = intake.textbook_outcome()
-    losers = [each for each in intake.applicants if held_offer(each) and each["number"] not in outcome]
+def lost_offers(round):
+    """The lines that a refused round prints."""
+    outcome = round.textbook_outcome()
+    losers = [each for each in round.intake.applicants if round.held_offer(each) and each["number"] not in outcome]
     assert len(losers) > 1, "this round wouldn't show the order of the losses"
-    expected = [f"admissions: applicant {each['number']} would lose the offer of {held_offer(each)}" for each in losers]
-    for command in ["offers", "explain"]:
-        result = subprocess.run([os.environ["PROGRAM"], command, *AFTER], capture_output=True, text=True)
-        assert (result.returncode, result.stdout) == (4, "")
-        assert_same_lines(STALL_REPORT.sub("", result.stderr).splitlines(), expected)
+    return [
+        f"admissions: applicant {each['number']} would lose the offer of {round.held_offer(each)}" for each in losers
+    ]
 
 
-def check_later_rounds(source, first_offers, count):
-    data, rng = json.loads(source), random.Random(2)
-    sheet = [BLANK_ROW | row for row in csv.DictReader(first_offers.splitlines())]
-    for _ in range(count):
-        for row in sheet:
-            if rng.random() < 0.05:
-                row["reply"] = "withdraw"
-            elif row["program"] and not row["reply"]:
-                row["reply"] = rng.choice(["", "", "accept", "decline"])
-        for program in data["programs"]:
-            program["general"] += rng.choice([0, 0, 3])
-        intake, printed = prepare_round(data, sheet, rng), run("offers", *AFTER)
-        outcome = check_offers(intake, printed)
-        check_letters(intake, outcome, run("explain", *AFTER))
-        sheet = check_next_sheet(intake, printed)
+def reply_and_add_places(data, sheet, rng):
+    """Neither can cost a holder their place."""
+    for row in sheet:
+        if rng.random() < 0.05:
+            row["reply"] = "withdraw"
+        elif row["program"] and not row["reply"]:
+            row["reply"] = rng.choice(["", "", "accept", "decline"])
+    for program in data["programs"]:
+        program["general"] += rng.choice([0, 0, 3])
 
-    assert check_offers(prepare_round(data, sheet, rng), run("offers", *AFTER)) == outcome, "fed back untouched"
 
-    # Late applicants, corrected scores and cuts all cost some holders their places.
+def displace_holders(data, sheet, rng):
+    """Late applicants, corrected scores and cuts all cost some holders their places."""
     for number, applicant in enumerate(rng.sample(data["applicants"], 100), 10**6):
         data["applicants"].append(applicant | {"number": number})
         sheet.append(BLANK_ROW | {"number": number})
@@ -388,18 +394,65 @@ def check_later_rounds(source, first_offers, count):
         applicant["scores"] = dict.fromkeys(applicant["scores"], 0)
     for program in data["programs"][::2]:
         program["general"] //= 2
-    check_refusal(prepare_round(data, sheet, rng))
 
 
-def check(source, later_rounds):
+def write_first_round(source):
+    """Writes intake.json, and returns the model's round."""
     Path("intake.json").write_text(source)
-    intake, offers = Intake(source), run("offers", "intake.json")
-    outcome = check_offers(intake, offers)
-    check_letters(intake, outcome, run("explain", "intake.json"))
-    check_comparison(intake, outcome, run("compare", "intake.json"))
-    check_later_rounds(source, offers, later_rounds)
+    return Round(Intake(source))
 
 
-check(run("invent", "--applicants", "50000", "--programs", "120", "--seed", "7"), later_rounds=1)
-check(scrambled(run("invent", "--applicants", "5000", "--programs", "40", "--seed", "8")), later_rounds=4)
-check(with_minimums(scrambled(run("invent", "--applicants", "5000", "--programs", "40", "--seed", "9"))), later_rounds=4)
+def write_later_round(data, sheet, rng):
+    """Also writes sheet.csv, as a spreadsheet might, with nothing in order."""
+    source, columns = json.dumps(data), list(sheet[0])
+    Path("intake.json").write_text(source)
+    with open("sheet.csv", "w", encoding="utf-8-sig", newline="") as file:
+        writer = csv.DictWriter(file, rng.sample(columns, len(columns)))
+        writer.writeheader()
+        writer.writerows(rng.sample(sheet, len(sheet)))
+    return Round(Intake(source), sheet)
+
+
+AFTER = ["intake.json", "--after", "sheet.csv"]
+
+
+def invent(applicants, programs, seed):
+    return run("invent", "--applicants", str(applicants), "--programs", str(programs), "--seed", str(seed))
+
+
+def try_first_round(source):
+    """Returns the offers that were printed."""
+    round = write_first_round(source)
+    messages = list(warnings(round.intake))
+    offers = run("offers", "intake.json", messages=messages)
+    outcome = check_offers(round, offers)
+    check_letters(round, outcome, run("explain", "intake.json", messages=messages))
+    check_comparison(round, outcome, run("compare", "intake.json", messages=messages))
+    return offers
+
+
+def try_rounds(source, later_rounds):
+    """Runs the first round and the later ones, then one with no new replies, and then one that's refused."""
+    sheet = [BLANK_ROW | row for row in csv.DictReader(try_first_round(source).splitlines())]
+    data, rng = json.loads(source), random.Random(2)
+    for _ in range(later_rounds):
+        reply_and_add_places(data, sheet, rng)
+        round = write_later_round(data, sheet, rng)
+        offers = run("offers", *AFTER, messages=warnings(round.intake))
+        outcome = check_offers(round, offers)
+        check_letters(round, outcome, run("explain", *AFTER, messages=warnings(round.intake)))
+        sheet = check_next_sheet(round, offers)
+
+    round = write_later_round(data, sheet, rng)
+    offers = run("offers", *AFTER, messages=warnings(round.intake))
+    assert check_offers(round, offers) == outcome, "fed back untouched"
+
+    displace_holders(data, sheet, rng)
+    messages = lost_offers(write_later_round(data, sheet, rng))
+    for command in ["offers", "explain"]:
+        assert run(command, *AFTER, exit_code=4, messages=messages) == ""
+
+
+try_rounds(invent(50_000, programs=120, seed=7), later_rounds=1)
+try_rounds(scrambled(invent(5_000, programs=40, seed=8)), later_rounds=4)
+try_rounds(with_minimums(scrambled(invent(5_000, programs=40, seed=9))), later_rounds=4)
