@@ -4,6 +4,7 @@
 It covers what the proofs don't: reading the file, ranking, the calls to Python, and printing. The model,
 the checks and the makers of input are in support/.
 """
+import contextlib
 import csv
 import json
 import os
@@ -11,6 +12,7 @@ import random
 import re
 import subprocess
 import sys
+from concurrent.futures import ProcessPoolExecutor
 from pathlib import Path
 
 sys.dont_write_bytecode = True
@@ -91,6 +93,25 @@ def try_rounds(source, later_rounds):
         assert run(command, *AFTER, exit_code=4, messages=messages) == ""
 
 
-try_rounds(invent(50_000, programs=120, seed=7), later_rounds=1)
-try_rounds(scrambled(invent(5_000, programs=40, seed=8)), later_rounds=4)
-try_rounds(with_minimums(scrambled(invent(5_000, programs=40, seed=9))), later_rounds=4)
+def try_in_folder(folder, source, later_rounds):
+    os.mkdir(folder)
+    with contextlib.chdir(folder):
+        try_rounds(source, later_rounds)
+
+
+def main():
+    large = invent(50_000, programs=120, seed=7)
+    untidy = scrambled(invent(5_000, programs=40, seed=8))
+    minimums = with_minimums(scrambled(invent(5_000, programs=40, seed=9)))
+    with ProcessPoolExecutor(3) as pool:
+        trials = [
+            pool.submit(try_in_folder, "large", large, later_rounds=1),
+            pool.submit(try_in_folder, "untidy", untidy, later_rounds=4),
+            pool.submit(try_in_folder, "minimums", minimums, later_rounds=4),
+        ]
+    for trial in trials:
+        trial.result()  # This raises whatever the trial did.
+
+
+if __name__ == "__main__":
+    main()
