@@ -1,30 +1,80 @@
 # admissions
-Gives out a university's places by deferred acceptance, in place of an old Python module's vacancy
-rounds, and checks that nobody is wrongly passed over.
+This command gives out a university's places. Applicants list the programs that they want in order, and
+each program has general places and may have places that are reserved for a group. From a file of those,
+called the intake, it works out each applicant's offer and explains each rejection. As replies come in,
+it runs later rounds to fill the places that were given up.
 
-The old module, legacy/admissions.py, takes applicants off every waiting list once they enroll. So
-someone who takes their second choice in round one can lose their first to a weaker applicant in
-round two. This command still calls that module for the rankings, but holds each offer tentatively
-until nobody else can displace it.
+It replaces the vacancy rounds of an old Python module, legacy/admissions.py, which takes applicants off
+every waiting list once they enroll. So someone who takes their second choice in round one can lose their
+first to a weaker applicant in round two. This command still calls that module for the rankings, but holds
+each offer tentatively until nobody else can displace it. That method is called deferred acceptance.
 
-## Running it
-`stet build` writes tmp/main, and tmp/main.foreign, which has to stay beside it. Building needs
-Python 3.11 or later and a C compiler.
+It's proved that nobody is wrongly passed over, going by the old module's rankings. Reading the files,
+ranking and printing are only tested. [What's proved](#whats-proved) has the details.
 
-    tmp/main offers examples/small.json    # each applicant's place, as CSV
-    tmp/main explain examples/small.json   # the cutoffs that each applicant missed
-    tmp/main compare examples/small.json   # checks both outcomes, and lists the differences
-    tmp/main invent --applicants 1000 --programs 12 --seed 1 | tmp/main compare -
+## An example
+Run `stet build` in this folder, which needs Python 3.11 or later and a C compiler. It writes the command
+to tmp/main, along with tmp/main.foreign, which has to stay beside it.
 
-In that invented intake, the old rounds wrongly pass over 131 applicants, and deferred acceptance
-none. It also places 598 where they place 608, since some who move up displace people who have no
-choices left. One applicant's explanation looks like this:
+In [examples/small.json](examples/small.json), five applicants want four places. `offers` prints the first
+round's offers as a CSV sheet:
+
+    $ tmp/main offers examples/small.json
+    number,name,program,place
+    1,Ana,Medicine,general
+    2,Ben,Nursing,general
+    3,Cleo,History,general
+    4,Dev,Nursing,rural
+    5,Eli,,
+
+`explain` prints a letter for each applicant, or for just one, with the cutoffs that they missed:
 
     $ tmp/main explain examples/small.json --applicant 3
     Cleo (no. 3): History (choice 2), general place
       Not admitted to Nursing (choice 1), at rank 3 with 145 points:
         the general cutoff was rank 2 with 165 points
 
+The office saves the sheet, adds a `reply` column and fills it in. Here Ana and Dev accept, Ben withdraws,
+and Cleo holds her offer while she waits for a better one:
+
+    $ cat examples/replies.csv
+    number,name,program,place,reply
+    1,Ana,Medicine,general,accept
+    2,Ben,Nursing,general,withdraw
+    3,Cleo,History,general,
+    4,Dev,Nursing,rural,accept
+    5,Eli,,,
+
+`--after` runs the next round from that sheet. Cleo moves up to Ben's place, and Eli is offered hers:
+
+    $ tmp/main offers examples/small.json --after examples/replies.csv
+    number,name,program,place,reply,declined,change
+    1,Ana,Medicine,general,accept,,
+    2,Ben,,,withdraw,,
+    3,Cleo,Nursing,general,,,up
+    4,Dev,Nursing,rural,accept,,
+    5,Eli,History,general,,,new
+
+For that round's letters, give `explain` the same replies:
+
+    $ tmp/main explain examples/small.json --after examples/replies.csv --applicant 5
+    Eli (no. 5): History (choice 2), general place
+      Not admitted to Nursing (choice 1), at rank 5 with 125 points:
+        the general cutoff was rank 3 with 145 points
+        the rural cutoff was rank 4 with 125 points (a tie goes to the lower application number)
+
+## Comparing it with the old module
+`compare` checks both the old outcome and the new one against the rules, and lists the differences.
+`invent` makes up an intake to try that on, and `-` reads an intake from standard input.
+
+    tmp/main compare examples/small.json
+    tmp/main invent --applicants 1000 --programs 12 --seed 1 | tmp/main compare -
+
+In that invented intake, the old rounds wrongly pass over 131 applicants, and deferred acceptance
+none. It also places 598 where they place 608, since some who move up displace people who have no
+choices left.
+
+## Output, exit codes and speed
 The CSV is plain UTF-8, with no byte-order mark. To use it in a spreadsheet, import it as UTF-8, with
 the application numbers as text. If you just open it, accents may be garbled and long numbers rounded.
 A name gets a `'` wherever a spreadsheet might start a formula, which can be in front of it or inside it.
@@ -39,8 +89,8 @@ minute and a few gigabytes for a million. Longer lists cost more, above all in `
 to run the old rounds. If 20,000 applicants each rank 100 programs, `offers` takes about 15 seconds
 and `compare` about 100. A later round takes about as long as the first.
 
-## The input
-It's JSON, as in [examples/small.json](examples/small.json). Numbers are whole, and not negative.
+## The intake
+An intake is JSON, as in [examples/small.json](examples/small.json). Numbers are whole, and not negative.
 - `categories` lists the groups that places can be reserved for, once each. Its order is the
   university's policy for all programs: an applicant takes a program's general place if it would have
   them, and otherwise the first reserved place that would, in this order.
@@ -79,11 +129,7 @@ a place may be listed as worse off.
 ## Later rounds
 Add a `reply` column to the CSV that `offers` printed, fill it in, and give it to `offers` or `explain`.
 `offers` then prints the next sheet, with `reply`, `declined` and `change` (`new` or `up`) added.
-
-    tmp/main offers intake.json --after round1.csv > round2.csv
-    tmp/main explain intake.json --after round1.csv   # the letters that go with round2.csv
-
-Print to a new file, since `>` would empty the sheet before it's read.
+Print that to a new file, since `>` would empty the last sheet before it's read.
 
 | Reply | The choices that stay open |
 |-|-|
@@ -99,6 +145,10 @@ another kind of place in their program. Ranks and choice numbers stay those of t
 An offer is held if its reply is `accept` or empty. The intake may change between rounds, but if that
 would leave a holder without a place, the command only lists those holders, on standard error.
 That goes for a new minimum too.
+
+If someone backs out after accepting, change their reply to `withdraw`. Changing it to `decline` reopens
+their better choices, where they may displace someone who now holds an offer. That stops the round, with a
+message that names the other person and not them.
 
 The sheet needs the columns `number`, `program` and `reply`, and one row for each applicant, even a
 late one. Keep `declined` too, or programs that were given up open again. `name` and `place` are only
@@ -116,7 +166,23 @@ To catch slips, `offers` and `explain` refuse a sheet that has any of these:
   capitals or by spaces around it, even beside the right one, or one of those six twice. A column with
   any other misspelling is still ignored.
 
+A sheet that's cut off just before its last reply reads as if that reply were empty, if `reply` is its last
+column. Nothing warns of that, so check the last row of a sheet that may be incomplete.
+
 ## What's proved
+A proof covers every possible intake, while a test covers only those that were tried. Here in short
+is what's proved.
+
+No application gets two places, no program gives out more places than it has, and a place goes only to
+someone who asked for its program and is eligible for it. If an applicant would rather have another
+program, each of its places that they're eligible for is held by someone ranked above them. Each cutoff or
+minimum that's found for a letter is one that the applicant really missed. The same goes for a later round,
+among the choices that the replies leave open, and anyone who holds an offer on the sheet that's given keeps
+that program or gets a better one, or else the round is refused.
+
+The points and rankings come from the old module, and are only tested. So are reading the files and
+printing the results. The rest of this page gives the exact scope.
+
 The proofs begin once the files have been decoded, and end where results are put into words. They take
 Python's points and rankings as given, and no run checks that a ranking follows the points.
 
@@ -144,7 +210,7 @@ so an offer or a reply that's been erased from it isn't protected.
 - The rows are accepted exactly when there's one for each applicant and no other, any name is that
   applicant's, they name only that applicant's choices, any offer is above any `declined` program, and
   only offers have a `place` or are accepted or declined. The round goes by each applicant's own row.
-  That the check spells a name just as `offers` does, with any `'`, is only tested.
+  That the check adds and removes each `'` just where `offers` puts one is only tested.
 - On the next sheet, everyone who was placed holds an offer of that program, and nobody else holds one.
   A closed choice stays closed, as long as the applicant's list of choices doesn't change. That the
   sheet keeps their other choices open is only tested.
@@ -178,28 +244,33 @@ so an offer or a reply that's been erased from it isn't protected.
 - The search for second entries finds just those with the name and scores of an earlier applicant, once
   each and in the intake's order, and pairs each with the first such entry.
 
-**Checked on every run:** that the input is consistent, that Python ranks exactly those who applied
+## What's checked on every run
+Each run checks that the input is consistent, that Python ranks exactly those who applied
 to each program, once each, that its enrollments name applicants and places that exist, and that no
 holder is left without a place.
 
-**Only tested:**
-- The Python module and src/old_module.py, which calls it, including the points and the order that
-  they give. So is that a good answer from Python is never refused, and that the old rounds get the
-  reserved places in the list's order.
-- Decoding the intake's JSON and the sheet's CSV, including the checks of its headings, and inventing
-  applicants.
-- That a command acts on the `--after` and `--applicant` that it's given.
-- Putting results into words: names, points, the CSV's rows, the table's columns, which complaints
-  are printed, and the totals on the "Differences" line. So are the next sheet's `reply`, `declined`
-  and `change`, a letter's last line, and that a missed minimum takes one line, with the right number.
-- That a command prints a warning for each second entry that's found, and only if it succeeds.
-- The exit codes, and that a refused round prints a line for each holder who would lose an offer.
-- That withdrawals, first replies and added places never get a round refused, and that a sheet that's
-  fed back untouched gives the same places.
-- That nothing panics outside deferred acceptance, and that a crash in Python is reported as one.
-- That the outcome doesn't depend on the order of applicants or programs in the file, and can't be
-  improved by misstating one's choices.
-- That nothing printed changes if any object's keys, or an applicant's categories, are reordered.
+## What's only tested
+- The Python module gives the right points and order, and so does src/old_module.py, which calls it. A good
+  answer from Python is never refused, and the old rounds get the reserved places in the list's order.
+- The intake's JSON and the sheet's CSV are decoded correctly, and the sheet's headings are checked.
+- An invented intake is valid, and its seed decides it.
+- A command acts on the `--after` and `--applicant` that it's given.
+- Results are put into the right words. That covers names, points, the CSV's rows, the table's columns, which
+  complaints are printed, and the totals on the "Differences" line. It also covers the next sheet's `reply`,
+  `declined` and `change`, a letter's last line, and the number in the line for a missed minimum.
+- A command prints a warning for each second entry that's found, and only if it succeeds.
+- The exit codes are right, and a refused round prints a line for each holder who would lose an offer.
+- Withdrawals, first replies and added places never get a round refused, and a sheet that's fed back
+  untouched gives the same places.
+- Nothing panics outside deferred acceptance, and a crash in Python is reported as one.
+- The outcome doesn't depend on the order of applicants or programs in the file, and can't be improved by
+  misstating one's choices.
+- Nothing printed changes if any object's keys, or an applicant's categories, are reordered.
+
+## Running the proofs and tests
+`stet prove --thorough` checks the proofs, and `stet test --thorough --scripts` runs all of the tests. A
+module's tests are beside it in src/, and those of whole commands are in src/command_tests/, by subject.
+The scripts in test/ try the old module and the built program, including this page's example.
 
 test/end_to_end.py works out every line of `offers`, `explain` and `compare` for itself, including the
 warnings, and compares them with the built program's. It does that for 50,000 invented applicants, and
