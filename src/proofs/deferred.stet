@@ -111,6 +111,8 @@ proof fn holders_fill_the_ranks_ahead(
   order = market.rankings[market.quotas[quota].program].order
   ahead = order[..market.rank(applicant, quota)]
   prove not rules.has_complaint(market, outcome, applicant, quota)
+
+  // A holder who was ranked lower would give the applicant a complaint.
   prove every held in holders {
     market.rank(held.applicant, quota) < market.rank(applicant, quota)
   }
