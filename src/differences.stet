@@ -117,6 +117,8 @@ fn effect(market: Market, applicant: Size, before: Audit, after: Audit) -> Effec
   has = after.decisions[applicant].places
   proof places_are_those_held(before.outcome, applicant, had)
   proof places_are_those_held(after.outcome, applicant, has)
+  proof beating_is_doing_better(market, applicant, after.outcome, has, before.outcome, had)
+  proof beating_is_doing_better(market, applicant, before.outcome, had, after.outcome, has)
   if beats(market, applicant, has, had) { return :better }
   if beats(market, applicant, had, has) { return :worse }
   if has.all(place => had.has(place)) { :kept_best } else { :sideways }
