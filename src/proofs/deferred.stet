@@ -110,7 +110,6 @@ proof fn holders_fill_the_ranks_ahead(
   holders = outcome.filter(held => held.quota == quota)
   order = market.rankings[market.quotas[quota].program].order
   ahead = order[..market.rank(applicant, quota)]
-  prove not rules.has_complaint(market, outcome, applicant, quota)
 
   // A holder who was ranked lower would give the applicant a complaint.
   prove every held in holders {

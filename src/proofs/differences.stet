@@ -27,6 +27,7 @@ proof fn beating_is_doing_better(
     }
   }
 
+  // Each list has just what its outcome gives the applicant.
   places_are_those_held(outcome, applicant, places)
   places_are_those_held(other, applicant, rivals)
 }
